@@ -1,0 +1,46 @@
+// The machines of a snapshot, and what each one has.
+import ./health { Health, Tally }
+
+// Positions in a Fleet's `machines`, `attributes` and `features`.
+pub type MachineId = Size
+pub type AttributeId = Size
+pub type FeatureId = Size
+
+// A machine's location is its first three attributes.
+pub const building: AttributeId = 0
+pub const row: AttributeId = 1
+pub const rack: AttributeId = 2
+
+// One value of one attribute, such as firmware 4.2. A row is `inside` its building and a rack is
+// inside its row, so two buildings can each have a row 1.
+pub data Feature { attribute: AttributeId, value: Text, inside: FeatureId? = none }
+
+// `features` has one entry for each of the fleet's attributes.
+pub data Machine { name: Text, health: Health, features: List<FeatureId> }
+
+// The machines are in order of location, and each attribute's features are in order of value.
+pub data Fleet { attributes: List<Text>, features: List<Feature>, machines: List<Machine> }
+  where machines.size > 0
+
+pub fn tally(machines: [Machine]) -> Tally {
+  // Each kind of machine is counted by itself, and each machine once.
+  claim result.healthy == machines.count(machine => machine.health == :healthy)
+  claim result.sick == machines.count(machine => machine.health == :sick)
+  claim result.silent == machines.count(machine => machine.health == :silent)
+  claim result.healthy + result.sick + result.silent == machines.size
+
+  var counted = Tally {}
+  for machine in machines { counted.add(machine.health) }
+  counted
+}
+
+pub fn Feature.short_name(self) -> Str {
+  if @value.is_empty() { "(blank)" } else { @value }
+}
+
+// Returns a feature's value, after those of the places that it's inside, as in north/r02/k17.
+pub fn Fleet.full_name(self, id: FeatureId) -> Text {
+  feature = @features[id]
+  outer = feature.inside else return feature.short_name()
+  "{@full_name(outer)}/{feature.short_name()}"
+}
