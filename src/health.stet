@@ -16,3 +16,12 @@ pub fn Tally.add(edit self, health: Health) {
 pub fn Tally.reported(self) -> Size { @healthy + @sick }
 
 pub fn Tally.total(self) -> Size { @healthy + @sick + @silent }
+
+pub fn Tally.without(self, part: Tally) -> Tally {
+  Tally { healthy: @healthy - part.healthy, sick: @sick - part.sick, silent: @silent - part.silent }
+}
+
+// Returns the share of the machines that reported that are sick, or none if none reported.
+pub fn Tally.sick_share(self) -> F64? {
+  if @reported() == 0 { none } else { F64(@sick) / F64(@reported()) }
+}

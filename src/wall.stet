@@ -1,0 +1,114 @@
+// An arrangement of the fleet. It lines the machines up so that every group, at every level of
+// zoom, is one unbroken span of the line.
+import ./fleet { AttributeId, FeatureId, Fleet, MachineId }
+import ./health { Tally }
+import ./partition { Partition, Span }
+
+// What the wall's tiles stand for, from the outside in. The sections depend on the arrangement, and
+// each is then divided by location.
+pub type Level = section | building | row | rack | machine
+
+pub type Wall {
+  // The machine at each position, and the position of each machine.
+  pub readonly order: List<MachineId>,
+  pub readonly positions: List<Size>,
+  // The feature that each section's machines share.
+  pub readonly sections: List<FeatureId>,
+  // The groups at each Level.
+  levels: List<Partition>,
+  // The tally of the machines before each position, so that any span is counted in one step.
+  tallies_before: List<Tally>,
+}
+  // Every machine has exactly one position, and every position has exactly one machine.
+  claim @positions.size == @order.size
+  claim every id, position in @positions { @order.get(position) == id }
+  claim every position, id in @order { @positions.get(id) == position }
+  // Every level's groups cover all of the positions.
+  claim every level in @levels { level.size() == @order.size }
+
+// Makes a section for each value of the attribute `grouping`.
+pub fn Wall.arrange(snapshot: Fleet, grouping: AttributeId) -> Wall {
+  claim result.order.size == snapshot.machines.size
+
+  sections = sections_by(snapshot, grouping)
+  var section_of_feature = Map<FeatureId, Size>()
+  for section, feature in sections { section_of_feature[feature] = section }
+  section_of = snapshot.machines.map(machine => section_of_feature[machine.features[grouping]])
+
+  order = line_up(section_of)
+  var tallies_before: List<Tally> = [Tally {}], so_far = Tally {}
+  for id in order {
+    so_far.add(snapshot.machines[id].health)
+    tallies_before.push(so_far)
+  }
+
+  levels = Level.all.map(level => {
+    Partition.of_runs(order.map(id => (section_of[id], place_at(level, snapshot, id))))
+  })
+
+  Wall { order, positions: positions_in(order), sections, levels, tallies_before }
+}
+
+// Buildings stay in their own order, like a map. Any other grouping puts the sickest first.
+fn sections_by(snapshot: Fleet, grouping: AttributeId) -> List<FeatureId> {
+  var tallies = Map<FeatureId, Tally>()
+  for machine in snapshot.machines {
+    tallies.get_or_insert(machine.features[grouping], Tally {}).add(machine.health)
+  }
+
+  if grouping == fleet.building { return tallies.keys().sorted() }
+  tallies.keys().sorted_by(feature => (-(tallies[feature].sick_share() else 0.0), feature))
+}
+
+spec fn lists_each_once(order: [MachineId]) -> Bool {
+  order.all(id => id < order.size)
+    and order.all_distinct(id => id)
+    and every id in 0..order.size { order.has(id) }
+}
+
+// Sorts the machines by section. The sort is stable, so each section is in order of location.
+fn line_up(section_of: [Size]) -> List<MachineId> {
+  claim result.size == section_of.size
+  claim lists_each_once(result)
+
+  var order = List.filled_by(section_of.size, id => MachineId(id))
+  order.sort_by_int(id => section_of[id])
+  order
+}
+
+fn positions_in(order: [MachineId]) -> List<Size> {
+  proved require lists_each_once(order)
+  claim result.size == order.size
+  claim every id, position in result { order.get(position) == id }
+  claim every position, id in order { result.get(id) == position }
+
+  var positions = List.filled(order.size, Size(0))
+  for position, id in order {
+    invariant positions.size == order.size
+    invariant every done in 0..position { positions[order[done]] == done }
+
+    positions[id] = position
+  }
+
+  positions
+}
+
+// Returns what tells this machine's group from the others in its section.
+fn place_at(level: Level, snapshot: Fleet, id: MachineId) -> Size {
+  features = snapshot.machines[id].features
+  match level {
+    :section => 0
+    :building => features[fleet.building]
+    :row => features[fleet.row]
+    :rack => features[fleet.rack]
+    :machine => id
+  }
+}
+
+pub fn Wall.groups(self, level: Level) -> read Partition { @levels[Int(level)] }
+
+pub fn Wall.whole(self) -> Span { Span { start: 0, end: @order.size } }
+
+pub fn Wall.tally(self, span: Span) -> Tally {
+  @tallies_before[span.end].without(@tallies_before[span.start])
+}

@@ -1,0 +1,62 @@
+import ./samples { Grouping, Server, fleet_of }
+import ./snapshot as reader
+
+const by_feed = """
+  machine,health,building,row,rack,feed
+  a,healthy,north,r1,k1,f1
+  b,sick,north,r1,k1,f2
+  c,healthy,north,r1,k2,f2
+  d,sick,south,r1,k1,f3
+  e,,south,r1,k1,f3
+  f,,south,r1,k1,f0
+  """
+
+fn names(snapshot: Fleet, wall: Wall, level: Level) -> List<Text> {
+  groups = wall.groups(level)
+  List.filled_by(groups.group_count(), group => {
+    span = groups.span(group)
+    wall.order[span.start..span.end].map(id => snapshot.machines[id].name).join("")
+  })
+}
+
+test "by building, the wall is in order of location" {
+  snapshot = reader.parse(by_feed)
+  wall = Wall.arrange(snapshot, fleet.building)
+  expect names(snapshot, wall, :section) == ["abc", "def"]
+  expect names(snapshot, wall, :rack) == ["ab", "c", "def"]
+}
+
+test "by another attribute, the sickest come first, and silent machines don't affect that" {
+  snapshot = reader.parse(by_feed)
+  wall = Wall.arrange(snapshot, 3)
+  expect names(snapshot, wall, :section) == ["de", "bc", "f", "a"]
+  expect names(snapshot, wall, :rack) == ["de", "b", "c", "f", "a"]
+}
+
+test "at every level, each machine is in one group, which is counted correctly" (
+  first: Server,
+  others: List<Server>,
+  grouping: Grouping,
+) {
+  snapshot = fleet_of([first] + others)
+  wall = Wall.arrange(snapshot, grouping)
+  for id in 0..snapshot.machines.size { expect wall.order[wall.positions[id]] == id }
+  for level in Level.all {
+    groups = wall.groups(level)
+    var seen = List<MachineId>(), places = Set<(FeatureId, Size)>()
+    for group in 0..groups.group_count() {
+      span = groups.span(group)
+      ids = wall.order[span.start..span.end]
+      seen.extend(ids)
+      expect wall.tally(span) == fleet.tally(ids.map(id => snapshot.machines[id]))
+
+      // A group's machines belong together, and no other group has any that belong with them.
+      keys =
+        ids.map(id => (snapshot.machines[id].features[grouping], place_at(level, snapshot, id)))
+      expect keys.all(key => key == keys[0]) and not places.has(keys[0])
+      places.add(keys[0])
+    }
+
+    expect seen.sorted() == List.filled_by(snapshot.machines.size, id => id)
+  }
+}
