@@ -8,6 +8,8 @@ import ./partition { Partition, Span }
 // each is then divided by location.
 pub type Level = section | building | row | rack | machine
 
+pub fn Level.outer(self) -> Level? { Level.all.get(Int(self) - 1) }
+
 pub type Wall {
   // The machine at each position, and the position of each machine.
   pub readonly order: List<MachineId>,
@@ -111,4 +113,35 @@ pub fn Wall.whole(self) -> Span { Span { start: 0, end: @order.size } }
 
 pub fn Wall.tally(self, span: Span) -> Tally {
   @tallies_before[span.end].without(@tallies_before[span.start])
+}
+
+// Returns the positions of the group at this level that `position` is in.
+pub fn Wall.span_at(self, level: Level, position: Size) -> Span {
+  @groups(level).span(@groups(level).group_at(position))
+}
+
+// Returns the positions of the group one level further out.
+pub fn Wall.parent_at(self, level: Level, position: Size) -> Span {
+  require position < @order.size
+  claim result.has(position)
+
+  if level.outer() is some(outer) { @span_at(outer, position) } else { @whole() }
+}
+
+// Returns the numbers of the groups at this level that share a parent with `position`.
+pub fn Wall.siblings_at(self, level: Level, position: Size) -> Span {
+  claim result.has(@groups(level).group_at(position))
+
+  parent = @parent_at(level, position)
+  groups = @groups(level)
+  Span { start: groups.group_at(parent.start), end: groups.group_at(parent.end - 1) + 1 }
+}
+
+pub fn Wall.name_at(self, snapshot: Fleet, level: Level, position: Size) -> Text {
+  id = @order[position]
+  match level {
+    :section => snapshot.full_name(@sections[@groups(level).group_at(position)])
+    :building | :row | :rack => snapshot.features[place_at(level, snapshot, id)].short_name()
+    :machine => snapshot.machines[id].name
+  }
 }

@@ -1,0 +1,70 @@
+// The part of the wall that's on the screen. There's no scroll position to keep up to date: the
+// page is worked out from the selected machine each time, so it can't leave that machine behind.
+import extra/tui
+import ./fleet { Fleet }
+import ./grid { Grid }
+import ./mosaic { Positive, Rect }
+import ./partition { Span }
+import ./wall { Level, Wall }
+
+// A group of machines, and the cells that show it.
+pub data Tile { span: Span, rect: Rect }
+
+pub data Page {
+  level: Level,
+  grid: Grid,
+  // The groups on this page and the ones beside it, by their numbers at this level.
+  siblings: Span,
+  // The selected group's place among the siblings.
+  current: Size,
+  tiles: List<Tile>,
+}
+
+const narrowest_tile = 8
+const widest_name = 24
+
+// The tiles are as wide as the names of this many, so that the rest needn't be read for each frame.
+const names_to_measure = 100
+
+// Returns the page of this level's tiles that has the machine at `position`.
+pub fn Page.around(
+  snapshot: Fleet,
+  wall: Wall,
+  level: Level,
+  position: Size,
+  width: Positive,
+  height: Positive,
+) -> Page {
+  // The machine's tile is on the page, and every tile is on the screen.
+  claim result.tiles.any(tile => tile.span.has(position))
+  claim every tile in result.tiles {
+    tile.rect.x + tile.rect.width <= width and tile.rect.y + tile.rect.height <= height
+  }
+
+  groups = wall.groups(level)
+  siblings = wall.siblings_at(level, position)
+  grid = Grid.fit(siblings.size(), tile_width(snapshot, wall, level, siblings), width, height)
+  current = groups.group_at(position) - siblings.start
+  first = current - current % grid.per_page()
+  tiles = List.filled_by(min(grid.per_page(), siblings.size() - first), at => {
+    Tile { span: groups.span(siblings.start + first + at), rect: grid.rect(at) }
+  })
+
+  Page { level, grid, siblings, current, tiles }
+}
+
+// Includes a column for the gap between tiles.
+fn tile_width(snapshot: Fleet, wall: Wall, level: Level, siblings: Span) -> Positive {
+  var widest = 0
+  for group in siblings.start..min(siblings.end, siblings.start + names_to_measure) {
+    name = wall.name_at(snapshot, level, wall.groups(level).span(group).start)
+    widest = max(widest, tui.display_width(name))
+  }
+
+  max(min(widest, widest_name) + 1, narrowest_tile)
+}
+
+// Counts from 1.
+pub fn Page.number(self) -> Size { @current / @grid.per_page() + 1 }
+
+pub fn Page.page_count(self) -> Size { @siblings.size().ceil_div(@grid.per_page()) }
