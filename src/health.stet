@@ -1,7 +1,7 @@
 // How a machine is doing, and how many of a group are doing each way.
 
 // A silent machine is one that didn't report.
-pub type Health = healthy | sick | silent
+pub type Health = sick | silent | healthy
 
 pub data Tally { healthy: Size = 0, sick: Size = 0, silent: Size = 0 }
 
@@ -10,6 +10,14 @@ pub fn Tally.add(edit self, health: Health) {
     :healthy => @healthy += 1
     :sick => @sick += 1
     :silent => @silent += 1
+  }
+}
+
+pub fn Tally.count(self, health: Health) -> Size {
+  match health {
+    :healthy => @healthy
+    :sick => @sick
+    :silent => @silent
   }
 }
 

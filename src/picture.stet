@@ -1,0 +1,83 @@
+// A picture of shaded pixels, two to a cell, and how it's put on the terminal.
+import extra/tui { Color, Frame, Style }
+import ./mosaic { Rect }
+import ./shade { Ink, Shade }
+
+pub type Picture { columns: Size, rows: Size, pixels: List<Shade?> }
+
+pub fn Picture.new(columns: Size, rows: Size) -> Picture {
+  Picture { columns, rows, pixels: List.filled(columns * rows * 2, none) }
+}
+
+pub fn Picture.fill(edit self, area: Rect, shade: Shade) {
+  for y in area.y..area.y + area.height {
+    for x in area.x..area.x + area.width { @pixels[y * @columns + x] = shade }
+  }
+}
+
+fn Picture.halves(self, column: Size, row: Size) -> (Shade?, Shade?) {
+  (@pixels[2 * row * @columns + column], @pixels[(2 * row + 1) * @columns + column])
+}
+
+// Where a cell has to show one shade, it's the more alarming of its two.
+fn Picture.cell_shade(self, column: Size, row: Size) -> Shade? {
+  match @halves(column, row) {
+    (some(top), some(bottom)) => if Int(top) > Int(bottom) { top } else { bottom }
+    (top, bottom) => top else bottom
+  }
+}
+
+pub fn Picture.draw(self, edit frame: Frame, ink: Ink) {
+  for row in 0..@rows {
+    for column in 0..@columns {
+      (glyph, style) = match ink {
+        :colors => colored_cell(@halves(column, row))
+        :marks => marked_cell(@cell_shade(column, row))
+      }
+
+      frame.put(column, row, glyph, style)
+    }
+  }
+}
+
+fn colored_cell(halves: (Shade?, Shade?)) -> (Str, Style) {
+  match halves {
+    (some(top), some(bottom)) if top == bottom => (" ", Style { background: color_of(top) })
+    (some(top), bottom) => ("▀", Style { color: color_of(top), background: color_of(bottom) })
+    (none, some(bottom)) => ("▄", Style { color: color_of(bottom) })
+    (none, none) => (" ", Style {})
+  }
+}
+
+fn marked_cell(shown: Shade?) -> (Str, Style) {
+  if shown is some(each) { (each.mark, shade.text_style(each.health)) } else { (" ", Style {}) }
+}
+
+fn color_of(shown: Shade?) -> Color {
+  if shown is some(each) { :numbered(each.color) } else { :usual }
+}
+
+// Draws a diamond on the cell in the middle of `area`, without hiding that cell's color.
+pub fn Picture.draw_marker(self, edit frame: Frame, area: Rect, ink: Ink) {
+  column = area.x + (area.width - 1) / 2
+  row = (area.y + (area.height - 1) / 2) / 2
+  under = @cell_shade(column, row)
+  style = match ink {
+    :colors => Style { color: :numbered(231), background: color_of(under), bold: true }
+    :marks => Style { ..marked_cell(under).1, reverse: true }
+  }
+
+  frame.put(column, row, "◆", style)
+}
+
+test "a cell shows both of its pixels in color, and the worse one as a mark" {
+  var picture = Picture.new(3, 1), frame = Frame.new((3, 1))
+  picture.fill(Rect { x: 0, y: 0, width: 2, height: 1 }, :healthy)
+  picture.fill(Rect { x: 1, y: 1, width: 2, height: 1 }, :mostly_sick)
+  picture.draw(edit frame, :marks)
+  expect frame.text().trim() == "·##"
+
+  picture.draw(edit frame, :colors)
+  expect frame.text().trim() == "▀▀▄"
+  expect frame.runs()[0][1].style == Style { color: :numbered(238), background: :numbered(196) }
+}

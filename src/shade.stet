@@ -1,0 +1,63 @@
+// The color of a dot, which may stand for many machines.
+import extra/tui { Color, Style }
+import ./health { Health, Tally }
+
+// These go from the least alarming to the most. `color` is one of the 256 indexed colors, and
+// `mark` is for a terminal that doesn't have those. Healthy is gray and not green, so that people
+// who can't tell red from green still see the specks.
+pub table Shade | color: u8 | mark: Str | health: Health {
+  healthy       | 238       | "·"       | :healthy
+  some_silent   | 24        | "?"       | :silent
+  mostly_silent | 33        | "?"       | :silent
+  barely_sick   | 52        | ":"       | :sick
+  slightly_sick | 88        | "+"       | :sick
+  partly_sick   | 124       | "x"       | :sick
+  largely_sick  | 160       | "X"       | :sick
+  mostly_sick   | 196       | "#"       | :sick
+}
+
+pub fn Shade.of(machines: Tally) -> Shade {
+  // One sick machine is enough to make a dot red, and nothing else is.
+  claim (result.health == :sick) == (machines.sick > 0)
+
+  // A dot looks healthy only if all of its machines said that they are.
+  claim (result.health == :healthy) == (machines.sick == 0 and machines.silent == 0)
+
+  if machines.sick == 0 {
+    if machines.silent == 0 { return :healthy }
+    return if machines.silent >= machines.healthy { :mostly_silent } else { :some_silent }
+  }
+
+  match machines.sick * 100 / machines.reported() {
+    0..=2 => :barely_sick
+    3..=9 => :slightly_sick
+    10..=24 => :partly_sick
+    25..=49 => :largely_sick
+    else => :mostly_sick
+  }
+}
+
+pub fn Shade.of_one(health: Health) -> Shade {
+  var one = Tally {}
+  one.add(health)
+  Shade.of(one)
+}
+
+// Whether dots are drawn in color, two to a cell, or as marks.
+pub type Ink = colors | marks
+
+// Returns a style for text about machines with this health.
+pub fn text_style(health: Health) -> Style {
+  Style { color: text_color(health), bold: health == :sick }
+}
+
+table text_color(health: Health) -> Color {
+  :healthy => :usual
+  :sick    => :red
+  :silent  => :numbered(33)
+}
+
+expect Shade.of(Tally { healthy: 99_999, sick: 1 }) == :barely_sick
+expect Shade.of(Tally { healthy: 1, sick: 1, silent: 50 }) == :mostly_sick
+expect Shade.of(Tally { healthy: 50, silent: 1 }) == :some_silent
+expect Shade.of_one(:silent) == :mostly_silent

@@ -1,0 +1,47 @@
+import ./samples { Grouping, Server, fleet_of }
+import ./wall { Level }
+
+type Side = Int where 1 <= it <= 40
+
+fn drawn(snapshot: Fleet, wall: Wall, level: Level, selected: Size, size: (Int, Int)) -> Text {
+  var frame = Frame.new(size)
+  shown = Page.around(snapshot, wall, level, selected, size.0, size.1)
+  draw(edit frame, snapshot, wall, shown, selected, :marks)
+  frame.text()
+}
+
+fn server(health: Health, building: samples.Few) -> Server {
+  Server { health, building, row: 0, rack: 0, feed: 0, version: 0 }
+}
+
+test "a tile is its name above its machines" {
+  snapshot = fleet_of([server(:healthy, 0), server(:sick, 0), server(:silent, 0), server(:sick, 1)])
+  wall = Wall.arrange(snapshot, fleet.building)
+  expect drawn(snapshot, wall, :section, 0, (16, 2)).lines() == ["b0      b1", "◆·##??  #######"]
+}
+
+test "on a screen of any size, the selected machine is marked and no sick one is hidden" (
+  first: Server,
+  others: List<Server>,
+  grouping: Grouping,
+  level: Level,
+  choice: u16,
+  width: Side,
+  height: Side,
+) {
+  snapshot = fleet_of([first] + others)
+  wall = Wall.arrange(snapshot, grouping)
+  selected = Int(choice) % snapshot.machines.size
+  expect drawn(snapshot, wall, level, selected, (width, height)).count("◆") == 1
+
+  shown = Page.around(snapshot, wall, level, selected, width, height)
+  var picture = Picture.new(width, height), frame = Frame.new((width, height))
+  for tile in shown.tiles { paint(edit picture, wall, tile.span, mosaic_of(tile)) }
+  picture.draw(edit frame, :marks)
+  lines = frame.text().lines()
+  for position, id in wall.order {
+    if snapshot.machines[id].health == :sick and dot_at(shown, position) is some(dot) {
+      expect lines[dot.y / 2].char_list()[dot.x] is ':' | '+' | 'x' | 'X' | '#'
+    }
+  }
+}
