@@ -1,7 +1,7 @@
 // What the engineer is looking at, and what they can do to it.
 import ./fleet { Fleet, Machine, MachineId }
 import ./mosaic { Positive }
-import ./page { Page }
+import ./page { Move, Page }
 import ./partition { Span }
 import ./wall { Level, Wall }
 
@@ -28,6 +28,48 @@ pub fn App.position(self) -> Size { @wall.positions[@selected] }
 pub fn App.page(self, width: Positive, height: Positive) -> Page {
   Page.around(@snapshot.value, @wall.value, @level, @position(), width, height)
 }
+
+pub fn App.move(edit self, move: Move, shown: Page) {
+  groups = @wall.groups(@level)
+  target = groups.span(shown.group_after(move, groups.group_count()))
+  if not target.has(@position()) { @select_in(target) }
+}
+
+pub type Direction = forward | backward
+
+// Goes round the wall to the nearest other sick machine, if there is one.
+pub fn App.select_next_sick(edit self, direction: Direction) {
+  count = @wall.order.size
+  step = if direction == :forward { 1 } else { -1 }
+  for distance in 1..count {
+    id = @wall.order[(@position() + step * distance).floor_mod(count)]
+    if @snapshot.machines[id].health == :sick {
+      @selected = id
+      return
+    }
+  }
+}
+
+// Zooming passes over any level that would show a single tile.
+pub fn App.zoom_in(edit self) {
+  claim @selected == old @selected
+
+  while @level.inner() is some(inner) {
+    @level = inner
+    if @has_several_tiles() { return }
+  }
+}
+
+pub fn App.zoom_out(edit self) {
+  claim @selected == old @selected
+
+  while @level.outer() is some(outer) {
+    @level = outer
+    if @has_several_tiles() { return }
+  }
+}
+
+fn App.has_several_tiles(self) -> Bool { @wall.siblings_at(@level, @position()).size() > 1 }
 
 // Prefers a sick machine, so that zooming in leads to one.
 fn App.select_in(edit self, span: Span) {

@@ -68,3 +68,24 @@ fn tile_width(snapshot: Fleet, wall: Wall, level: Level, siblings: Span) -> Posi
 pub fn Page.number(self) -> Size { @current / @grid.per_page() + 1 }
 
 pub fn Page.page_count(self) -> Size { @siblings.size().ceil_div(@grid.per_page()) }
+
+pub type Move = left | right | up | down | previous_page | next_page | first | last
+
+// Returns the number of the group that this move leads to, among the level's `group_count`. Left
+// and right carry on into the neighboring parent, and the other moves stay among the siblings.
+pub fn Page.group_after(self, move: Move, group_count: Size) -> Size {
+  group = @siblings.start + @current
+  last = @siblings.end - 1
+  columns = @grid.columns
+  is_on_last_row = @current / columns == (@siblings.size() - 1) / columns
+  match move {
+    :left => max(group - 1, 0)
+    :right => min(group + 1, group_count - 1)
+    :up => if @current < columns { group } else { group - columns }
+    :down => if is_on_last_row { group } else { min(group + columns, last) }
+    :previous_page => max(group - @grid.per_page(), @siblings.start)
+    :next_page => min(group + @grid.per_page(), last)
+    :first => @siblings.start
+    :last => last
+  }
+}

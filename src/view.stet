@@ -3,7 +3,9 @@ import extra/term_ui as ui
 import extra/tui { Run, Style }
 import ./app { App }
 import ./health { Health, Tally }
+import ./keys { Command }
 import ./mosaic { Positive }
+import ./page { Page }
 import ./shade { Ink }
 import ./wall_view
 import ./fleet
@@ -15,14 +17,29 @@ const dim = Style { dim: true }
 pub fn show(edit app: App, ink: Ink) {
   title_line(app)
   ui.with_size((columns, rows) => {
-    if Positive.of(columns) is some(width) and Positive.of(rows) is some(height) {
-      wall_area(app, ink, width, height)
-    }
+    // The keys still work on a terminal that's too small to show any of the wall.
+    page = app.page(max(columns, 1), max(rows - 1, 1))
+    path_line(app, page)
+    wall_area(app, ink)
+    ui.intercept_keys(event => {
+      command = keys.command_for(event) else return false
+      obey(edit app, command, page)
+      true
+    })
   })
 
   machine_line(app)
-  if ui.is_pressed(:char('q'), help: "quit") { ui.quit() }
-  ui.key_help()
+  ui.label(keys.reminder, style: dim)
+}
+
+fn obey(edit app: App, command: Command, page: Page) {
+  match command {
+    :move(move) => app.move(move, page)
+    :next_sick(direction) => app.select_next_sick(direction)
+    :zoom_in => app.zoom_in()
+    :zoom_out => app.zoom_out()
+    :quit => ui.quit()
+  }
 }
 
 fn line(take runs: List<Run>) { ui.styled_text(runs, wraps: false) }
@@ -40,9 +57,21 @@ fn count_runs(counted: Tally) -> List<Run> {
   })
 }
 
-fn wall_area(app: App, ink: Ink, width: Positive, height: Positive) {
-  page = app.page(width, height)
+// Names the groups that the selected tile is in, and counts its machines.
+fn path_line(app: App, page: Page) {
+  position = app.position()
+  names = app.wall.path_to(app.snapshot.value, app.level, position)
+  path = Run { text: names.join(" › "), style: bold }
+  counts = count_runs(app.wall.tally(app.wall.span_at(app.level, position)))
+  pages = if page.page_count() > 1 { "  page {page.number()} of {page.page_count()}" } else { "" }
+  line([path] + counts + [Run { text: pages, style: dim }])
+}
+
+fn wall_area(app: App, ink: Ink) {
   ui.canvas((edit frame) => {
+    width = Positive.of(frame.columns) else return
+    height = Positive.of(frame.rows) else return
+    page = app.page(width, height)
     wall_view.draw(edit frame, app.snapshot.value, app.wall.value, page, app.position(), ink)
   })
 }

@@ -26,3 +26,53 @@ test "the wall opens on the buildings, with the three counts and a sick machine 
   expect screen.contains("◆ m003040 sick in east/r01/k01")
   for name in ["east", "north", "south", "west"] { expect screen.contains(name) }
 }
+
+const up = "\x1b[A"
+const down = "\x1b[B"
+const right = "\x1b[C"
+const home = "\x1b[H"
+const end = "\x1b[F"
+const page_down = "\x1b[6~"
+
+// Returns the path to the selected tile.
+fn path_after(keys: Str, size: (Int, Int) = (100, 30)) -> Text {
+  screen_after(keys, size).lines()[1].cut_text("  ").0
+}
+
+test "zooming goes from buildings through rows and racks to one machine, and back" {
+  expect path_after("") == "east"
+  expect path_after("+") == "east › r01"
+  expect path_after("++") == "east › r01 › k01"
+  expect path_after("\r\r\r") == "east › r01 › k01 › m003040"
+  expect screen_after("++++++------") == screen_after("")
+}
+
+test "the arrows move between tiles, and stop at the edges" {
+  expect path_after(right) == "north" and path_after(down) == "south"
+  expect path_after("ljjl") == "west" and path_after("l{up}") == "north"
+  expect path_after("lj{down}h") == "south" and path_after("jlk{home}h") == "east"
+}
+
+test "going right from a row's last rack leads into the next row" {
+  expect path_after("++{end}") == "east › r01 › k25"
+  expect path_after("++{end}l") == "east › r02 › k01"
+}
+
+test "tiles that don't fit are on further pages" {
+  expect screen_after("+++", (80, 10)).contains("page 2 of 2")
+  expect screen_after("+++{home}", (80, 10)).contains("page 1 of 2")
+  expect path_after("+++{home}{page_down}", (80, 10)).ends_with("m003031")
+}
+
+test "n visits each sick machine in turn, and N goes back" {
+  var state = small_demo(), visited = Set<Size>()
+  first = state.selected
+  for _ in 0..163 {
+    expect state.machine().health == :sick
+    visited.add(state.selected)
+    state.select_next_sick(:forward)
+  }
+
+  expect visited.size == 163 and state.selected == first
+  expect path_after("N") == "west" and screen_after("Nn") == screen_after("")
+}

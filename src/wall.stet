@@ -5,8 +5,10 @@ import ./health { Tally }
 import ./partition { Partition, Span }
 
 // What the wall's tiles stand for, from the outside in. The sections depend on the arrangement, and
-// each is then divided by location.
-pub type Level = section | building | row | rack | machine
+// each is then divided by location. At `details`, one machine fills the screen.
+pub type Level = section | building | row | rack | machine | details
+
+pub fn Level.inner(self) -> Level? { Level.all.get(Int(self) + 1) }
 
 pub fn Level.outer(self) -> Level? { Level.all.get(Int(self) - 1) }
 
@@ -103,7 +105,7 @@ fn place_at(level: Level, snapshot: Fleet, id: MachineId) -> Size {
     :building => features[fleet.building]
     :row => features[fleet.row]
     :rack => features[fleet.rack]
-    :machine => id
+    :machine | :details => id
   }
 }
 
@@ -142,6 +144,25 @@ pub fn Wall.name_at(self, snapshot: Fleet, level: Level, position: Size) -> Text
   match level {
     :section => snapshot.full_name(@sections[@groups(level).group_at(position)])
     :building | :row | :rack => snapshot.features[place_at(level, snapshot, id)].short_name()
-    :machine => snapshot.machines[id].name
+    :machine | :details => snapshot.machines[id].name
+  }
+}
+
+// Returns the names of the groups that `position` is in, from its section down to this level.
+pub fn Wall.path_to(self, snapshot: Fleet, level: Level, position: Size) -> List<Text> {
+  section = @sections[@groups(:section).group_at(position)]
+  shared_attribute = snapshot.features[section].attribute
+  levels = Level.all[..=Int(level)].filter(each => not repeats_name(each, shared_attribute))
+  levels.map(each => @name_at(snapshot, each, position))
+}
+
+// A section that's one building, row or rack has that much of the location in its own name.
+fn repeats_name(level: Level, shared_attribute: AttributeId) -> Bool {
+  match level {
+    :section | :machine => false
+    :building => shared_attribute <= fleet.rack
+    :row => fleet.row <= shared_attribute <= fleet.rack
+    :rack => shared_attribute == fleet.rack
+    :details => true
   }
 }

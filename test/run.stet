@@ -31,6 +31,8 @@ fn main() {
   terminal = Exec.stream(child, :input) else panic("it has no terminal")
   var screen = tui.Pane.new(80, 24, 0)
   wait_for(terminal, edit screen, "100,000 machines")
+  terminal.add("l++".bytes)
+  wait_for(terminal, edit screen, "north › r01 › k")
   terminal.add("q".bytes)
 
   // Read to the end, since it can't end while the terminal's buffer is full.
