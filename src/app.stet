@@ -1,13 +1,15 @@
 // What the engineer is looking at, and what they can do to it.
 import ./fleet { Fleet, Machine, MachineId }
+import ./health { Tally }
 import ./mosaic { Positive }
 import ./page { Move, Page }
 import ./partition { Span }
 import ./wall { Level, Wall }
 
-// The fleet and the wall are Frozen because the whole App is copied for every key.
+// The large parts are Frozen, because the whole App is copied for every key.
 pub type App {
   pub readonly snapshot: Frozen<Fleet>,
+  pub readonly feature_tallies: Frozen<List<Tally>>,
   pub readonly wall: Frozen<Wall>,
   pub readonly selected: MachineId = 0,
   pub readonly level: Level = :section,
@@ -15,7 +17,8 @@ pub type App {
 
 pub fn App.new(take snapshot: Fleet) -> App {
   wall = Wall.arrange(snapshot, fleet.building)
-  var app = App { snapshot: Frozen.of(snapshot), wall: Frozen.of(wall) }
+  feature_tallies = Frozen.of(snapshot.tally_by_feature(snapshot.machines))
+  var app = App { snapshot: Frozen.of(snapshot), feature_tallies, wall: Frozen.of(wall) }
   app.select_in(app.wall.whole())
   app
 }

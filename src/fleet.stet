@@ -34,6 +34,16 @@ pub fn tally(machines: [Machine]) -> Tally {
   counted
 }
 
+// Returns, for each of the fleet's features, the tally of those of `machines` that have it.
+pub fn Fleet.tally_by_feature(self, machines: [Machine]) -> List<Tally> {
+  var tallies = List.filled(@features.size, Tally {})
+  for machine in machines {
+    for feature in machine.features { tallies[feature].add(machine.health) }
+  }
+
+  tallies
+}
+
 pub fn Feature.short_name(self) -> Str {
   if @value.is_empty() { "(blank)" } else { @value }
 }
@@ -43,4 +53,9 @@ pub fn Fleet.full_name(self, id: FeatureId) -> Text {
   feature = @features[id]
   outer = feature.inside else return feature.short_name()
   "{@full_name(outer)}/{feature.short_name()}"
+}
+
+// Returns a feature with its attribute, as in firmware=4.2.
+pub fn Fleet.describe(self, id: FeatureId) -> Text {
+  "{@attributes[@features[id].attribute]}={@full_name(id)}"
 }

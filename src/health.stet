@@ -33,3 +33,22 @@ pub fn Tally.without(self, part: Tally) -> Tally {
 pub fn Tally.sick_share(self) -> F64? {
   if @reported() == 0 { none } else { F64(@sick) / F64(@reported()) }
 }
+
+// Rounding never makes it look as if none are sick, or all are.
+pub fn Tally.sick_percent(self) -> Text {
+  percent = 100.0 * (@sick_share() else return "-")
+  if @sick == 0 { return "0%" }
+  if @healthy == 0 { return "100%" }
+  if percent < 0.1 { return "<0.1%" }
+  if percent > 99.0 { return ">99%" }
+  "{percent.to_fixed(if percent < 9.95 { 1 } else { 0 })}%"
+}
+
+test "the percentage is of the machines that reported" {
+  expect Tally { sick: 1, healthy: 3, silent: 96 }.sick_percent() == "25%"
+  expect Tally { sick: 1, healthy: 39 }.sick_percent() == "2.5%"
+  expect Tally { sick: 1, healthy: 99_999 }.sick_percent() == "<0.1%"
+  expect Tally { sick: 99_999, healthy: 1 }.sick_percent() == ">99%"
+  expect Tally { sick: 2, silent: 1 }.sick_percent() == "100%"
+  expect Tally { healthy: 2 }.sick_percent() == "0%" and Tally { silent: 2 }.sick_percent() == "-"
+}

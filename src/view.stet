@@ -20,7 +20,7 @@ pub fn show(edit app: App, ink: Ink) {
     // The keys still work on a terminal that's too small to show any of the wall.
     page = app.page(max(columns, 1), max(rows - 1, 1))
     path_line(app, page)
-    wall_area(app, ink)
+    if app.level == :details { details(app) } else { wall_area(app, ink) }
     ui.intercept_keys(event => {
       command = keys.command_for(event) else return false
       obey(edit app, command, page)
@@ -34,6 +34,8 @@ pub fn show(edit app: App, ink: Ink) {
 
 fn obey(edit app: App, command: Command, page: Page) {
   match command {
+    :move(:up) if app.level == :details => ui.scroll_by("details", -1)
+    :move(:down) if app.level == :details => ui.scroll_by("details", 1)
     :move(move) => app.move(move, page)
     :next_sick(direction) => app.select_next_sick(direction)
     :zoom_in => app.zoom_in()
@@ -73,6 +75,17 @@ fn wall_area(app: App, ink: Ink) {
     height = Positive.of(frame.rows) else return
     page = app.page(width, height)
     wall_view.draw(edit frame, app.snapshot.value, app.wall.value, page, app.position(), ink)
+  })
+}
+
+// Lists the selected machine's attributes, and how the machines that share each one are doing.
+fn details(app: App) {
+  ui.scroll("details", () => {
+    for feature in app.machine().features {
+      counted = app.feature_tallies.value[feature]
+      line([Run { text: app.snapshot.describe(feature), style: bold }])
+      line([Run { text: "  {counted.sick_percent().pad_start(5)}" }] + count_runs(counted))
+    }
   })
 }
 

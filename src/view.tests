@@ -76,3 +76,12 @@ test "n visits each sick machine in turn, and N goes back" {
   expect visited.size == 163 and state.selected == first
   expect path_after("N") == "west" and screen_after("Nn") == screen_after("")
 }
+
+test "the last zoom lists the machine's attributes, which scroll if they don't fit" {
+  screen = screen_after("++++")
+  expect screen.contains("rack=east/r01/k01\n   2.5%  1 sick  39 healthy  0 silent")
+  expect screen.contains("os=linux")
+  expect not screen_after("++++", (80, 14)).contains("os=linux")
+  expect screen_after("++++" + "j".repeat(20), (80, 14)).contains("os=linux")
+  expect path_after("++++h") == "east › r01 › k01 › m003039"
+}
