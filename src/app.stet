@@ -1,5 +1,5 @@
 // What the engineer is looking at, and what they can do to it.
-import ./fleet { Fleet, Machine, MachineId }
+import ./fleet { AttributeId, Fleet, Machine, MachineId }
 import ./health { Tally }
 import ./mosaic { Positive }
 import ./page { Move, Page }
@@ -13,7 +13,11 @@ pub type App {
   pub readonly wall: Frozen<Wall>,
   pub readonly selected: MachineId = 0,
   pub readonly level: Level = :section,
+  pub readonly grouping: AttributeId = fleet.building,
+  pub dialog: Dialog? = none,
 }
+
+pub type Dialog = help | grouping(highlighted: AttributeId)
 
 pub fn App.new(take snapshot: Fleet) -> App {
   wall = Wall.arrange(snapshot, fleet.building)
@@ -70,6 +74,14 @@ pub fn App.zoom_out(edit self) {
     @level = outer
     if @has_several_tiles() { return }
   }
+}
+
+pub fn App.group_by(edit self, attribute: AttributeId) {
+  claim @selected == old @selected
+
+  @grouping = attribute
+  @wall = Frozen.of(Wall.arrange(@snapshot.value, attribute))
+  @level = :section
 }
 
 fn App.has_several_tiles(self) -> Bool { @wall.siblings_at(@level, @position()).size() > 1 }

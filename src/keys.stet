@@ -3,9 +3,19 @@ import extra/tui { Event, Key }
 import ./app { Direction }
 import ./page { Move }
 
-pub type Command = move(Move) | next_sick(Direction) | zoom_in | zoom_out | quit
+pub type Command = move(Move) | next_sick(Direction) | zoom_in | zoom_out | regroup | help | quit
 
-pub const reminder = "arrows move  +/- zoom  n next sick  q quit"
+pub const reminder = "arrows move  +/- zoom  g group  n next sick  ? help  q quit"
+
+pub const help: List<(Text, Text)> = [
+  ("arrows, h j k l", "move between tiles"),
+  ("PgUp PgDn Home End", "move by pages, or to the first or last tile"),
+  ("+ or Enter", "zoom in"),
+  ("- or Esc", "zoom out"),
+  ("n N", "select the next or previous sick machine"),
+  ("g", "group the wall by an attribute"),
+  ("q", "quit"),
+]
 
 pub fn command_for(event: Event) -> Command? {
   if event is :key(key, :plain) { command_for_key(key) } else { none }
@@ -24,6 +34,8 @@ table command_for_key(key: Key) -> Command? {
   :char('N')                          => :next_sick(:backward)
   :enter or :char('+') or :char('=')  => :zoom_in
   :escape or :backspace or :char('-') => :zoom_out
+  :char('g')                          => :regroup
+  :char('?')                          => :help
   :char('q')                          => :quit
   else                                => none
 }

@@ -1,5 +1,5 @@
 // A picture of shaded pixels, two to a cell, and how it's put on the terminal.
-import extra/tui { Color, Frame, Style }
+import extra/tui { Color, Frame, Run, Style }
 import ./mosaic { Rect }
 import ./shade { Ink, Shade }
 
@@ -55,6 +55,12 @@ fn marked_cell(shown: Shade?) -> (Str, Style) {
 
 fn color_of(shown: Shade?) -> Color {
   if shown is some(each) { :numbered(each.color) } else { :usual }
+}
+
+// Returns a cell that's all one shade, for a legend.
+pub fn swatch(shown: Shade, ink: Ink) -> Run {
+  (text, style) = if ink == :colors { colored_cell((shown, shown)) } else { marked_cell(shown) }
+  Run { text, style }
 }
 
 // Draws a diamond on the cell in the middle of `area`, without hiding that cell's color.

@@ -8,6 +8,7 @@ import ./mosaic { Positive }
 import ./page { Page }
 import ./shade { Ink }
 import ./wall_view
+import ./dialogs
 import ./fleet
 
 const bold = Style { bold: true }
@@ -22,6 +23,7 @@ pub fn show(edit app: App, ink: Ink) {
     path_line(app, page)
     if app.level == :details { details(app) } else { wall_area(app, ink) }
     ui.intercept_keys(event => {
+      if app.dialog is not none { return false }
       command = keys.command_for(event) else return false
       obey(edit app, command, page)
       true
@@ -30,6 +32,7 @@ pub fn show(edit app: App, ink: Ink) {
 
   machine_line(app)
   ui.label(keys.reminder, style: dim)
+  dialogs.show(edit app, ink)
 }
 
 fn obey(edit app: App, command: Command, page: Page) {
@@ -40,6 +43,8 @@ fn obey(edit app: App, command: Command, page: Page) {
     :next_sick(direction) => app.select_next_sick(direction)
     :zoom_in => app.zoom_in()
     :zoom_out => app.zoom_out()
+    :regroup => app.dialog = :grouping(app.grouping)
+    :help => app.dialog = :help
     :quit => ui.quit()
   }
 }
@@ -49,7 +54,8 @@ fn line(take runs: List<Run>) { ui.styled_text(runs, wraps: false) }
 fn title_line(app: App) {
   counted = app.wall.tally(app.wall.whole())
   title = Run { text: counted.total().with_noun("machine", "machines"), style: bold }
-  line([title] + count_runs(counted) + [Run { text: " (didn't report)", style: dim }])
+  remark = " (didn't report)  by {app.snapshot.attributes[app.grouping]}"
+  line([title] + count_runs(counted) + [Run { text: remark, style: dim }])
 }
 
 fn count_runs(counted: Tally) -> List<Run> {

@@ -85,3 +85,30 @@ test "the last zoom lists the machine's attributes, which scroll if they don't f
   expect screen_after("++++" + "j".repeat(20), (80, 14)).contains("os=linux")
   expect path_after("++++h") == "east › r01 › k01 › m003039"
 }
+
+const escape = "\x1b"
+
+test "g regroups the wall, and the selected machine stays in view" {
+  by_version = screen_after("++gjjjj{down}\r")
+  expect by_version.lines()[0].ends_with("by version")
+  expect by_version.lines()[2].starts_with("25.0-rc1")
+  expect by_version.count("◆") == 2 and by_version.contains("◆ m003040")
+
+  expect path_after("gjj\r") == "east/r01/k01"
+  expect path_after("gjj\r{home}") == "west/r02/k14"
+
+  // In a fleet this small, the one rack on feed west-17 is the failing one.
+  expect path_after("gjjjj\r{home}") == "west-17" and path_after("gjjjj\r{home}l") == "east-7"
+}
+
+test "zooming passes over levels that don't divide the group" {
+  expect path_after("gjj\r+") == "east/r01/k01 › m003040"
+  expect path_after("gjj\r+-") == "east/r01/k01"
+  expect path_after("gjjjj\r+") == "east-27 › east › r01"
+}
+
+test "a dialog takes the keys until it's closed" {
+  expect screen_after("?").contains("zoom in")
+  expect screen_after("?l+{escape}") == screen_after("")
+  expect screen_after("gjj{escape}") == screen_after("")
+}
