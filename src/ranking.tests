@@ -88,3 +88,100 @@ test "the ranking is the same without the silent machines" (servers: List<Server
   reporting = all.filter(server => server.health != :silent)
   if not reporting.is_empty() { expect ranked(fleet_of(all)) == ranked(fleet_of(reporting)) }
 }
+
+test "a pair comes first if only the machines with both are sick" {
+  suspects = ranked_batches([
+    Batch { values: "a,p,-", sick: 45, healthy: 5 },
+    Batch { values: "a,q,-", healthy: 200 },
+    Batch { values: "b,p,-", healthy: 200 },
+    Batch { values: "b,q,-", sick: 1, healthy: 800 },
+  ])
+
+  expect suspects[0] == "x=a + y=p"
+}
+
+test "a pair is found though neither half stands out" {
+  expect ranked_batches([
+    Batch { values: "a,p,-", sick: 50, healthy: 50 },
+    Batch { values: "a,q,-", healthy: 100 },
+    Batch { values: "b,p,-", healthy: 100 },
+    Batch { values: "b,q,-", sick: 50, healthy: 50 },
+  ]) == ["x=a + y=p", "x=b + y=q"]
+}
+
+test "a common attribute doesn't ride along with a real cause" {
+  expect ranked_batches([
+    Batch { values: "bad,common,-", sick: 46, healthy: 44 },
+    Batch { values: "bad,rare,-", sick: 4, healthy: 6 },
+    Batch { values: "fine,common,-", healthy: 810 },
+    Batch { values: "fine,rare,-", healthy: 90 },
+  ]) == ["x=bad"]
+}
+
+// Finds the best weight by counting each feature and each pair separately.
+fn plain_best_weight(snapshot: Fleet) -> F64 {
+  reporting = snapshot.machines.filter(machine => machine.health != :silent)
+  var best = 0.0
+  for first in 0..snapshot.features.size {
+    for second in first..snapshot.features.size {
+      both = reporting.filter(each => each.features.has(first) and each.features.has(second))
+      if not both.any(machine => machine.health == :sick) { continue }
+      with_first = reporting.filter(machine => machine.features.has(first))
+      with_second = reporting.filter(machine => machine.features.has(second))
+      first_cost = plain_cost(snapshot, reporting, first)
+      second_cost = plain_cost(snapshot, reporting, second)
+      weight = plain_weight(both, reporting)
+      is_listed = if first == second {
+        weight >= first_cost + 2.0
+      } else {
+        weight >= first_cost + second_cost + 2.0
+          and plain_weight(both, with_first) >= second_cost + 2.0
+          and plain_weight(both, with_second) >= first_cost + 2.0
+      }
+
+      if is_listed and weight > best { best = weight }
+    }
+  }
+
+  best
+}
+
+fn plain_cost(snapshot: Fleet, reporting: [Machine], feature: FeatureId) -> F64 {
+  attribute = snapshot.features[feature].attribute
+  values = Set.of(reporting.map(machine => machine.features[attribute]))
+  F64(snapshot.attributes.size).ln() + F64(values.size).ln()
+}
+
+// The sum of observed * ln(observed / expected) over the four cells of the table.
+fn plain_weight(part: [Machine], whole: [Machine]) -> F64 {
+  sick_inside = part.count(machine => machine.health == :sick)
+  sick = whole.count(machine => machine.health == :sick)
+  if sick_inside * whole.size <= sick * part.size { return 0.0 }
+  rest = whole.size - part.size
+  cells: List<(Int, Int)> = [
+    (sick_inside, sick * part.size),
+    (part.size - sick_inside, (whole.size - sick) * part.size),
+    (sick - sick_inside, sick * rest),
+    (rest - (sick - sick_inside), (whole.size - sick) * rest),
+  ]
+
+  var sum = 0.0
+  for (observed, product) in cells {
+    if observed > 0 {
+      sum += F64(observed) * (F64(observed * whole.size) / F64(product)).ln()
+    }
+  }
+
+  sum
+}
+
+test "the first suspect is as strong as a plain search finds, and the rest follow in order" (
+  first: Server,
+  others: List<Server>,
+) {
+  set_time_limit(120s)
+  snapshot = fleet_of(crowd_of([first] + others.first_items(11)))
+  weights = rank(snapshot, snapshot.machines).map(each => evidence.weigh(each.matching, each.among))
+  expect ((weights.first() else 0.0) - plain_best_weight(snapshot)).abs() < 0.000001
+  for at in 1..weights.size { expect weights[at] <= weights[at - 1] }
+}
