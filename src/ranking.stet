@@ -8,6 +8,10 @@ import ./suspect { Condition, Suspect }
 // There's a digit key for each.
 pub const max_suspects = 9
 
+// A candidate with this share of the best one's weight is listed even if it has the same machines,
+// because the snapshot can't tell which of the two is to blame.
+const rival_share = 0.9
+
 // The machines to explain, and what's worked out about them once for the whole search.
 type Search {
   machines: [Machine],
@@ -27,7 +31,7 @@ pub fn rank(snapshot: Fleet, machines: [Machine]) -> List<Suspect> {
   search = Search.new(snapshot, machines)
   var candidates = search.singles() + search.pairs()
   candidates.sort_by(candidate => -candidate.weight)
-  candidates.first_items(max_suspects).filter_map(each => suspect.assess(each.condition, machines))
+  search.without_echoes(candidates).filter_map(condition => suspect.assess(condition, machines))
 }
 
 fn Search.new(snapshot: Fleet, machines: [Machine]) -> Search {
@@ -104,4 +108,59 @@ fn Search.judge_pair(self, first: FeatureId, second: FeatureId, both: Tally) -> 
 fn Search.weight_needed(self, condition: Condition) -> F64 {
   second_choices = if condition.second is some(second) { @choices[second] } else { 1.0 }
   evidence.needed(@choices[condition.first] * second_choices)
+}
+
+// The machines, divided by the first listed condition that each one meets. Layer 0 meets none.
+type Layers { layer_of: List<Size>, tallies: List<Tally> }
+
+// An echo only stands out because it overlaps stronger candidates. If a power feed fails, each of
+// its racks is one, and so is a common vendor who happened to supply them. To tell, this compares a
+// candidate's machines only with others in the same layer.
+fn Search.without_echoes(self, strongest_first: [Candidate]) -> List<Condition> {
+  var listed = List<Condition>()
+  var layers = Layers { layer_of: List.filled(@machines.size, 0), tallies: [@whole] }
+  for candidate in strongest_first {
+    if listed.size == max_suspects { break }
+    members = @members(candidate.condition)
+    is_rival = candidate.weight >= rival_share * strongest_first[0].weight
+    if is_rival or layers.best_weight(@machines, members) >= @weight_needed(candidate.condition) {
+      listed.push(candidate.condition)
+      layers.add(@machines, members)
+    }
+  }
+
+  listed
+}
+
+// Returns the positions of the machines that meet the condition.
+fn Search.members(self, condition: Condition) -> List<Size> {
+  second = condition.second else condition.first
+  rarer = if @owners[second].size < @owners[condition.first].size {
+    second
+  } else {
+    condition.first
+  }
+
+  @owners[rarer].filter(at => condition.matches(@machines[at]))
+}
+
+fn Layers.best_weight(self, machines: [Machine], members: [Size]) -> F64 {
+  var parts = List.filled(@tallies.size, Tally {})
+  for at in members { parts[@layer_of[at]].add(machines[at].health) }
+
+  var best = 0.0
+  for layer, part in parts { best = max(best, evidence.weigh(part, @tallies[layer])) }
+  best
+}
+
+fn Layers.add(edit self, machines: [Machine], members: [Size]) {
+  var moved = Tally {}
+  for at in members {
+    if @layer_of[at] != 0 { continue }
+    @layer_of[at] = @tallies.size
+    moved.add(machines[at].health)
+  }
+
+  @tallies[0] = @tallies[0].without(moved)
+  @tallies.push(moved)
 }

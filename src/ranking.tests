@@ -1,4 +1,5 @@
 import random
+import ./demo
 import ./health { Health }
 import ./samples { Server, fleet_of }
 import ./snapshot as reader
@@ -116,6 +117,37 @@ test "a common attribute doesn't ride along with a real cause" {
     Batch { values: "fine,common,-", healthy: 810 },
     Batch { values: "fine,rare,-", healthy: 90 },
   ]) == ["x=bad"]
+}
+
+test "a common attribute isn't ranked because a real cause's machines happen to have it" {
+  expect ranked_batches([
+    Batch { values: "bad,common,-", sick: 200, healthy: 50 },
+    Batch { values: "fine,common,-", sick: 9, healthy: 4250 },
+    Batch { values: "fine,rare,-", sick: 1, healthy: 500 },
+  ]) == ["x=bad"]
+}
+
+test "two attributes of the same machines are both listed" {
+  expect ranked_batches([
+    Batch { values: "a,p,-", sick: 30, healthy: 3 },
+    Batch { values: "b,q,-", healthy: 300 },
+  ]) == ["x=a", "y=p"]
+}
+
+test "a second cause inside a broad one is listed too" {
+  suspects = ranked_batches([
+    Batch { values: "new,hot,-", sick: 20 },
+    Batch { values: "new,cool,-", sick: 300, healthy: 1700 },
+    Batch { values: "old,cool,-", healthy: 2000 },
+  ])
+
+  expect suspects == ["x=new", "y=hot"]
+}
+
+test "the demo's four faults are found, and nothing else" {
+  set_time_limit(120s)
+  expect ranked(reader.parse(demo.snapshot()))
+    == ["firmware=4.2.1 + nic=cx6", "feed=east-7", "version=25.0-rc1", "rack=west/r02/k14"]
 }
 
 // Finds the best weight by counting each feature and each pair separately.
