@@ -1,8 +1,9 @@
 // An arrangement of the fleet. It lines the machines up so that every group, at every level of
 // zoom, is one unbroken span of the line.
-import ./fleet { AttributeId, FeatureId, Fleet, MachineId }
+import ./fleet { AttributeId, FeatureId, Fleet, Machine, MachineId }
 import ./health { Tally }
 import ./partition { Partition, Span }
+import ./suspect { Condition }
 
 // What the wall's tiles stand for, from the outside in. The sections depend on the arrangement, and
 // each is then divided by location. At `details`, one machine fills the screen.
@@ -12,12 +13,16 @@ pub fn Level.inner(self) -> Level? { Level.all.get(Int(self) + 1) }
 
 pub fn Level.outer(self) -> Level? { Level.all.get(Int(self) - 1) }
 
+// The machines of one explanation, or the unexplained ones that share a feature.
+pub type Section = block(Size) | leftovers(FeatureId)
+
 pub type Wall {
+  pub readonly explanations: List<Condition>,
   // The machine at each position, and the position of each machine.
   pub readonly order: List<MachineId>,
   pub readonly positions: List<Size>,
-  // The feature that each section's machines share.
-  pub readonly sections: List<FeatureId>,
+  // What each group at the outermost level stands for.
+  pub readonly sections: List<Section>,
   // The groups at each Level.
   levels: List<Partition>,
   // The tally of the machines before each position, so that any span is counted in one step.
@@ -30,14 +35,19 @@ pub type Wall {
   // Every level's groups cover all of the positions.
   claim every level in @levels { level.size() == @order.size }
 
-// Makes a section for each value of the attribute `grouping`.
-pub fn Wall.arrange(snapshot: Fleet, grouping: AttributeId) -> Wall {
+// Gathers a block for each explanation, and divides the leftovers by the attribute `grouping`.
+pub fn Wall.arrange(
+  snapshot: Fleet,
+  grouping: AttributeId,
+  explanations: [Condition] = [],
+) -> Wall {
   claim result.order.size == snapshot.machines.size
 
-  sections = sections_by(snapshot, grouping)
-  var section_of_feature = Map<FeatureId, Size>()
-  for section, feature in sections { section_of_feature[feature] = section }
-  section_of = snapshot.machines.map(machine => section_of_feature[machine.features[grouping]])
+  homes = snapshot.machines.map(machine => section_for(machine, explanations, grouping))
+  sections = sorted_sections(snapshot.machines, homes, grouping)
+  var numbers = Map<Section, Size>()
+  for number, section in sections { numbers[section] = number }
+  section_of = homes.map(home => numbers[home])
 
   order = line_up(section_of)
   var tallies_before: List<Tally> = [Tally {}], so_far = Tally {}
@@ -50,18 +60,35 @@ pub fn Wall.arrange(snapshot: Fleet, grouping: AttributeId) -> Wall {
     Partition.of_runs(order.map(id => (section_of[id], place_at(level, snapshot, id))))
   })
 
-  Wall { order, positions: positions_in(order), sections, levels, tallies_before }
+  Wall { explanations, order, positions: positions_in(order), sections, levels, tallies_before }
 }
 
-// Buildings stay in their own order, like a map. Any other grouping puts the sickest first.
-fn sections_by(snapshot: Fleet, grouping: AttributeId) -> List<FeatureId> {
-  var tallies = Map<FeatureId, Tally>()
-  for machine in snapshot.machines {
-    tallies.get_or_insert(machine.features[grouping], Tally {}).add(machine.health)
+// A machine belongs to the first explanation that it meets.
+pub fn section_for(machine: Machine, explanations: [Condition], grouping: AttributeId) -> Section {
+  claim (result is :leftovers(_)) == not explanations.any(each => each.matches(machine))
+  claim if result is :block(number) {
+    number < explanations.size
+      and explanations[number].matches(machine)
+      and not explanations[..number].any(each => each.matches(machine))
   }
 
-  if grouping == fleet.building { return tallies.keys().sorted() }
-  tallies.keys().sorted_by(feature => (-(tallies[feature].sick_share() else 0.0), feature))
+  number = explanations.find_where(each => each.matches(machine))
+  if number is some(found) { :block(found) } else { :leftovers(machine.features[grouping]) }
+}
+
+// The blocks come first. Buildings then stay in their own order, like a map, and any other grouping
+// puts the sickest first.
+fn sorted_sections(machines: [Machine], homes: [Section], grouping: AttributeId) -> List<Section> {
+  var tallies = Map<Section, Tally>()
+  for id, machine in machines {
+    tallies.get_or_insert(homes[id], Tally {}).add(machine.health)
+  }
+
+  tallies.keys().sorted_by(section => match section {
+    :block(number) => (0, 0.0, number)
+    :leftovers(feature) if grouping == fleet.building => (1, 0.0, feature)
+    :leftovers(feature) => (1, -(tallies[section].sick_share() else 0.0), feature)
+  })
 }
 
 spec fn lists_each_once(order: [MachineId]) -> Bool {
@@ -139,10 +166,22 @@ pub fn Wall.siblings_at(self, level: Level, position: Size) -> Span {
   Span { start: groups.group_at(parent.start), end: groups.group_at(parent.end - 1) + 1 }
 }
 
+pub fn Wall.section_at(self, position: Size) -> Section {
+  @sections[@groups(:section).group_at(position)]
+}
+
+fn Wall.section_name(self, snapshot: Fleet, section: Section) -> Text {
+  match section {
+    :block(number) => "#{number + 1} {@explanations[number].describe(snapshot)}"
+    :leftovers(feature) if @explanations.is_empty() => snapshot.full_name(feature)
+    :leftovers(feature) => "rest of {snapshot.full_name(feature)}"
+  }
+}
+
 pub fn Wall.name_at(self, snapshot: Fleet, level: Level, position: Size) -> Text {
   id = @order[position]
   match level {
-    :section => snapshot.full_name(@sections[@groups(level).group_at(position)])
+    :section => @section_name(snapshot, @section_at(position))
     :building | :row | :rack => snapshot.features[place_at(level, snapshot, id)].short_name()
     :machine | :details => snapshot.machines[id].name
   }
@@ -150,18 +189,21 @@ pub fn Wall.name_at(self, snapshot: Fleet, level: Level, position: Size) -> Text
 
 // Returns the names of the groups that `position` is in, from its section down to this level.
 pub fn Wall.path_to(self, snapshot: Fleet, level: Level, position: Size) -> List<Text> {
-  section = @sections[@groups(:section).group_at(position)]
-  shared_attribute = snapshot.features[section].attribute
+  shared_attribute: AttributeId? = match @section_at(position) {
+    :block(_) => none
+    :leftovers(feature) => snapshot.features[feature].attribute
+  }
+
   levels = Level.all[..=Int(level)].filter(each => not repeats_name(each, shared_attribute))
   levels.map(each => @name_at(snapshot, each, position))
 }
 
 // A section that's one building, row or rack has that much of the location in its own name.
-fn repeats_name(level: Level, shared_attribute: AttributeId) -> Bool {
+fn repeats_name(level: Level, shared_attribute: AttributeId?) -> Bool {
   match level {
     :section | :machine => false
-    :building => shared_attribute <= fleet.rack
-    :row => fleet.row <= shared_attribute <= fleet.rack
+    :building => shared_attribute is some(fleet.building | fleet.row | fleet.rack)
+    :row => shared_attribute is some(fleet.row | fleet.rack)
     :rack => shared_attribute == fleet.rack
     :details => true
   }

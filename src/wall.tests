@@ -33,17 +33,33 @@ test "by another attribute, the sickest come first, and silent machines don't af
   expect names(snapshot, wall, :rack) == ["de", "b", "c", "f", "a"]
 }
 
+test "each explanation gathers the machines that an earlier one didn't" {
+  snapshot = reader.parse(by_feed)
+  (b, c) = (snapshot.machines[1].features, snapshot.machines[2].features)
+  in_rack_and_feed = Condition { first: c[fleet.rack], second: c[3] }
+  wall = Wall.arrange(snapshot, fleet.building, [in_rack_and_feed, Condition { first: b[3] }])
+  expect names(snapshot, wall, :section) == ["c", "b", "a", "def"]
+  expect wall.path_to(snapshot, :rack, 0) == ["#1 rack=north/r1/k2 + feed=f2", "north", "r1", "k2"]
+  expect wall.path_to(snapshot, :rack, 2) == ["rest of north", "r1", "k1"]
+}
+
 test "at every level, each machine is in one group, which is counted correctly" (
   first: Server,
   others: List<Server>,
   grouping: Grouping,
+  choices: List<u8>,
 ) {
   snapshot = fleet_of([first] + others)
-  wall = Wall.arrange(snapshot, grouping)
-  for id in 0..snapshot.machines.size { expect wall.order[wall.positions[id]] == id }
+  explanations = choices.map(choice => Condition { first: Int(choice) % snapshot.features.size })
+  wall = Wall.arrange(snapshot, grouping, explanations)
+  homes = snapshot.machines.map(machine => section_for(machine, explanations, grouping))
+  for id in 0..snapshot.machines.size {
+    expect wall.order[wall.positions[id]] == id and wall.section_at(wall.positions[id]) == homes[id]
+  }
+
   for level in Level.all {
     groups = wall.groups(level)
-    var seen = List<MachineId>(), places = Set<(FeatureId, Size)>()
+    var seen = List<MachineId>(), places = Set<(Section, Size)>()
     for group in 0..groups.group_count() {
       span = groups.span(group)
       ids = wall.order[span.start..span.end]
@@ -51,8 +67,7 @@ test "at every level, each machine is in one group, which is counted correctly" 
       expect wall.tally(span) == fleet.tally(ids.map(id => snapshot.machines[id]))
 
       // A group's machines belong together, and no other group has any that belong with them.
-      keys =
-        ids.map(id => (snapshot.machines[id].features[grouping], place_at(level, snapshot, id)))
+      keys = ids.map(id => (homes[id], place_at(level, snapshot, id)))
       expect keys.all(key => key == keys[0]) and not places.has(keys[0])
       places.add(keys[0])
     }
