@@ -1,6 +1,7 @@
 // What the engineer is looking at, and what they can do to it.
 import ./fleet { AttributeId, Fleet, Machine, MachineId }
 import ./health { Tally }
+import ./inquiry { Inquiry }
 import ./mosaic { Positive }
 import ./page { Move, Page }
 import ./partition { Span }
@@ -10,6 +11,7 @@ import ./wall { Level, Wall }
 pub type App {
   pub readonly snapshot: Frozen<Fleet>,
   pub readonly feature_tallies: Frozen<List<Tally>>,
+  pub readonly inquiry: Inquiry,
   pub readonly wall: Frozen<Wall>,
   pub readonly selected: MachineId = 0,
   pub readonly level: Level = :section,
@@ -22,7 +24,8 @@ pub type Dialog = help | grouping(highlighted: AttributeId)
 pub fn App.new(take snapshot: Fleet) -> App {
   wall = Wall.arrange(snapshot, fleet.building)
   feature_tallies = Frozen.of(snapshot.tally_by_feature(snapshot.machines))
-  var app = App { snapshot: Frozen.of(snapshot), feature_tallies, wall: Frozen.of(wall) }
+  inquiry = Inquiry.new(snapshot)
+  var app = App { snapshot: Frozen.of(snapshot), feature_tallies, inquiry, wall: Frozen.of(wall) }
   app.select_in(app.wall.whole())
   app
 }
@@ -80,8 +83,26 @@ pub fn App.group_by(edit self, attribute: AttributeId) {
   claim @selected == old @selected
 
   @grouping = attribute
-  @wall = Frozen.of(Wall.arrange(@snapshot.value, attribute))
+  @wall = Frozen.of(Wall.arrange(@snapshot.value, attribute, @inquiry.explanations()))
   @level = :section
+}
+
+// Accepts the suspect at this place in the ranking, if there is one. The wall goes back to
+// buildings, because with a tile for each rack the new block could be many pages away.
+pub fn App.explain(edit self, place: Size) {
+  claim @selected == old @selected
+
+  chosen = @inquiry.suspects.get(place) else return
+  @inquiry = Inquiry.new(@snapshot.value, @inquiry.chosen + [chosen])
+  @group_by(fleet.building)
+}
+
+pub fn App.undo_explanation(edit self) {
+  claim @selected == old @selected
+
+  if @inquiry.chosen.is_empty() { return }
+  @inquiry = Inquiry.new(@snapshot.value, copy @inquiry.chosen[..@inquiry.chosen.size - 1])
+  @group_by(@grouping)
 }
 
 fn App.has_several_tiles(self) -> Bool { @wall.siblings_at(@level, @position()).size() > 1 }

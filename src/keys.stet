@@ -3,9 +3,19 @@ import extra/tui { Event, Key }
 import ./app { Direction }
 import ./page { Move }
 
-pub type Command = move(Move) | next_sick(Direction) | zoom_in | zoom_out | regroup | help | quit
+pub type Command =
+  | move(Move)
+  | next_sick(Direction)
+  | zoom_in
+  | zoom_out
+  | regroup
+  | explain(place: Size)
+  | undo
+  | scroll_suspects(rows: Int)
+  | help
+  | quit
 
-pub const reminder = "arrows move  +/- zoom  g group  n next sick  ? help  q quit"
+pub const reminder = "arrows move  +/- zoom  1-9 explain  u undo  g group  n sick  ? help  q quit"
 
 pub const help: List<(Text, Text)> = [
   ("arrows, h j k l", "move between tiles"),
@@ -14,11 +24,19 @@ pub const help: List<(Text, Text)> = [
   ("- or Esc", "zoom out"),
   ("n N", "select the next or previous sick machine"),
   ("g", "group the wall by an attribute"),
+  ("1 to 9", "gather that suspect's machines into a block"),
+  ("u", "undo the last explanation"),
+  ("[ ]", "scroll the suspects"),
   ("q", "quit"),
 ]
 
 pub fn command_for(event: Event) -> Command? {
-  if event is :key(key, :plain) { command_for_key(key) } else { none }
+  :key(key, :plain) = event else return none
+  if key is :char(char) and char.to_digit(10) is some(digit) and digit >= 1 {
+    return :explain(digit - 1)
+  }
+
+  command_for_key(key)
 }
 
 table command_for_key(key: Key) -> Command? {
@@ -35,6 +53,9 @@ table command_for_key(key: Key) -> Command? {
   :enter or :char('+') or :char('=')  => :zoom_in
   :escape or :backspace or :char('-') => :zoom_out
   :char('g')                          => :regroup
+  :char('u')                          => :undo
+  :char('[')                          => :scroll_suspects(-2)
+  :char(']')                          => :scroll_suspects(2)
   :char('?')                          => :help
   :char('q')                          => :quit
   else                                => none

@@ -21,7 +21,7 @@ pub data Page {
 }
 
 const narrowest_tile = 8
-const widest_name = 24
+const widest_name = 20
 
 // The tiles are as wide as the names of this many, so that the rest needn't be read for each frame.
 const names_to_measure = 100

@@ -3,6 +3,7 @@ import extra/term_ui as ui
 import extra/tui { Run, Style }
 import ./app { App }
 import ./health { Health, Tally }
+import ./inquiry_view
 import ./keys { Command }
 import ./mosaic { Positive }
 import ./page { Page }
@@ -18,10 +19,21 @@ const dim = Style { dim: true }
 pub fn show(edit app: App, ink: Ink) {
   title_line(app)
   ui.with_size((columns, rows) => {
+    panel_width = min(inquiry_view.width, columns / 2)
+
     // The keys still work on a terminal that's too small to show any of the wall.
-    page = app.page(max(columns, 1), max(rows - 1, 1))
+    page = app.page(max(columns - panel_width, 1), max(rows - 1, 1))
     path_line(app, page)
-    if app.level == :details { details(app) } else { wall_area(app, ink) }
+    ui.row(height: :fill, () => {
+      ui.column(width: :fill, () => {
+        if app.level == :details { details(app) } else { wall_area(app, ink) }
+      })
+
+      ui.column(width: :fixed(panel_width), padding: (1, 0), () => {
+        inquiry_view.show(app.snapshot.value, app.inquiry)
+      })
+    })
+
     ui.intercept_keys(event => {
       if app.dialog is not none { return false }
       command = keys.command_for(event) else return false
@@ -44,6 +56,9 @@ fn obey(edit app: App, command: Command, page: Page) {
     :zoom_in => app.zoom_in()
     :zoom_out => app.zoom_out()
     :regroup => app.dialog = :grouping(app.grouping)
+    :explain(place) => app.explain(place)
+    :undo => app.undo_explanation()
+    :scroll_suspects(rows) => ui.scroll_by(inquiry_view.scroll_name, rows)
     :help => app.dialog = :help
     :quit => ui.quit()
   }

@@ -1,5 +1,6 @@
 // A Session runs the view with no terminal.
 import ./demo
+import ./samples { Server, fleet_of }
 import ./snapshot
 
 // The demo, with 12,000 machines.
@@ -59,9 +60,9 @@ test "going right from a row's last rack leads into the next row" {
 }
 
 test "tiles that don't fit are on further pages" {
-  expect screen_after("+++", (80, 10)).contains("page 2 of 2")
-  expect screen_after("+++{home}", (80, 10)).contains("page 1 of 2")
-  expect path_after("+++{home}{page_down}", (80, 10)).ends_with("m003031")
+  expect screen_after("+++", (80, 10)).contains("page 3 of 3")
+  expect screen_after("+++{home}", (80, 10)).contains("page 1 of 3")
+  expect path_after("+++{home}{page_down}", (80, 10)).ends_with("m003019")
 }
 
 test "n visits each sick machine in turn, and N goes back" {
@@ -79,7 +80,8 @@ test "n visits each sick machine in turn, and N goes back" {
 
 test "the last zoom lists the machine's attributes, which scroll if they don't fit" {
   screen = screen_after("++++")
-  expect screen.contains("rack=east/r01/k01\n   2.5%  1 sick  39 healthy  0 silent")
+  expect screen.lines()[6].starts_with("rack=east/r01/k01 ")
+  expect screen.lines()[7].starts_with("   2.5%  1 sick  39 healthy  0 silent ")
   expect screen.contains("os=linux")
   expect not screen_after("++++", (80, 14)).contains("os=linux")
   expect screen_after("++++" + "j".repeat(20), (80, 14)).contains("os=linux")
@@ -111,4 +113,96 @@ test "a dialog takes the keys until it's closed" {
   expect screen_after("?").contains("zoom in")
   expect screen_after("?l+{escape}") == screen_after("")
   expect screen_after("gjj{escape}") == screen_after("")
+}
+
+test "choosing a suspect gathers its machines, and the leftovers are ranked in turn" {
+  expect screen_after("").contains("1 firmware=4.2.1 + nic=cx6")
+  expect path_after("++1{home}") == "#1 firmware=4.2.1 + nic=cx6"
+  expect screen_after("1{home}").contains("nic=cx6  72 sick  8 healthy  3 silent")
+  expect screen_after("1").contains("1 rack=west/r02/k14")
+  expect screen_after("2").contains("#1 rack=west/r02/k14")
+  expect screen_after("1111").contains("Nothing separates the sick")
+}
+
+test "u undoes an explanation, and a number with no suspect does nothing" {
+  expect screen_after("11u") == screen_after("1")
+  expect screen_after("1uu") == screen_after("")
+  expect screen_after("++9") == screen_after("++")
+}
+
+test "grouping by an attribute keeps the blocks, and divides the leftovers" {
+  screen = screen_after("1gjjjjj\r")
+  expect screen.lines()[2].starts_with("#1 firmware") and screen.contains("rest of 25.0-rc1")
+}
+
+test "the suspects scroll on a short screen" {
+  expect not screen_after("1", (80, 12)).contains("Leftovers")
+  expect screen_after("1]]]]]", (80, 12)).contains("Leftovers")
+}
+
+test "the panel says why it has no suspects" (health: Health) {
+  server = Server { health, building: 0, row: 0, rack: 0, feed: 0, version: 0 }
+  var state = App.new(fleet_of([server])), session = ui.Session.new((80, 24))
+  reason = if health == :sick { "There's no healthy machine" } else { "There's no sick machine" }
+  expect render(edit session, edit state).contains(reason)
+}
+
+test "q works on a terminal that's too small to show anything" {
+  var state = small_demo(), session = ui.Session.new((each(1, 2, 9), each(1, 2, 4, 5)))
+  _ = render(edit session, edit state)
+  session.send_keys("+l1q")
+  _ = render(edit session, edit state)
+  expect session.has_quit()
+}
+
+table Step     | keys: Str | keeps_selection: Bool {
+  zoom_in      | "+"       | true
+  zoom_out     | "-"       | true
+  explain      | "1"       | true
+  explain_next | "2"       | true
+  undo         | "u"       | true
+  group_next   | "gjj\r"   | true
+  group_back   | "gk\r"    | true
+  left         | "h"       | false
+  right        | "l"       | false
+  up           | "k"       | false
+  down         | "j"       | false
+  page_down    | "\x1b[6~" | false
+  page_up      | "\x1b[5~" | false
+  next_sick    | "n"       | false
+}
+
+type Columns = Int where 20 <= it <= 90
+type Rows = Int where 5 <= it <= 30
+
+test "whatever is pressed or resized, the selection is in view and the counts add up" (
+  first: Server,
+  others: List<Server>,
+  steps: List<(Step, Columns, Rows)>,
+) {
+  set_time_limit(120s)
+  servers = ([first] + others.first_items(20)).flat_map(server => List.filled(8, server))
+  var state = App.new(fleet_of(servers)), session = ui.Session.new((80, 24))
+  _ = render(edit session, edit state)
+  for (step, columns, rows) in steps.first_items(30) {
+    before = state.selected
+    session.resize((columns, rows))
+    session.send_keys(step.keys)
+    screen = render(edit session, edit state)
+    if step.keeps_selection { expect state.selected == before }
+
+    // One diamond is beside the machine's name, and the other is on the wall.
+    expect screen.contains("◆ {state.machine().name} ")
+    expect screen.count("◆") == if state.level == :details { 1 } else { 2 }
+
+    // Each block has the machines that its suspect was ranked on, and the rest are the leftovers.
+    var rest = fleet.tally(state.snapshot.machines)
+    for number, chosen in state.inquiry.chosen {
+      expect state.wall.tally(state.wall.groups(:section).span(number)) == chosen.matching
+      rest = rest.without(chosen.matching)
+    }
+
+    expect rest == state.inquiry.leftovers
+    expect state.inquiry.suspects.all(each => each.among == rest)
+  }
 }

@@ -33,6 +33,8 @@ fn main() {
   wait_for(terminal, edit screen, "100,000 machines")
   terminal.add("l++".bytes)
   wait_for(terminal, edit screen, "north › r01 › k")
+  terminal.add("1111".bytes)
+  wait_for(terminal, edit screen, "#4 rack=west/r02/k14")
   terminal.add("q".bytes)
 
   // Read to the end, since it can't end while the terminal's buffer is full.

@@ -1,0 +1,71 @@
+// The panel beside the wall, with the ranked suspects and what has been explained.
+import extra/term_ui as ui
+import extra/tui { Run, Style }
+import ./fleet { Fleet }
+import ./health { Health, Tally }
+import ./inquiry { Inquiry }
+import ./shade
+import ./suspect { Suspect }
+
+pub const width = 32
+pub const scroll_name = "inquiry"
+
+const columns: List<Health> = [:sick, :healthy, :silent]
+const percent_width = 5
+const column_width = 8
+
+const heading = Style { bold: true, underline: true }
+const dim = Style { dim: true }
+
+pub fn show(snapshot: Fleet, inquiry: Inquiry) {
+  ui.label("Suspects", style: heading)
+  if inquiry.suspects.is_empty() {
+    ui.text(why_no_suspects(inquiry.leftovers))
+  } else {
+    column_titles()
+  }
+
+  ui.scroll(scroll_name, () => {
+    for at, each in inquiry.suspects { entry(snapshot, "{at + 1}", each) }
+    if not inquiry.chosen.is_empty() { explained(snapshot, inquiry) }
+  })
+}
+
+fn why_no_suspects(leftovers: Tally) -> Str {
+  if leftovers.sick == 0 { return "There's no sick machine to explain." }
+  if leftovers.healthy == 0 { return "There's no healthy machine to compare with." }
+  "Nothing separates the sick from the healthy better than luck would."
+}
+
+fn explained(snapshot: Fleet, inquiry: Inquiry) {
+  ui.label("")
+  ui.label("Explained", style: heading)
+  column_titles()
+  for at, each in inquiry.chosen { entry(snapshot, "#{at + 1}", each) }
+  ui.label("Leftovers")
+  counts(inquiry.leftovers)
+}
+
+fn column_titles() {
+  titles = columns.map(kind => kind.name.pad_start(column_width)).join("")
+  ui.label("rate".pad_start(percent_width) + titles, style: dim)
+}
+
+fn entry(snapshot: Fleet, number: Str, shown: Suspect) {
+  ui.styled_text([
+    Run { text: "{number} ", style: Style { color: :yellow, bold: true } },
+    Run { text: shown.condition.describe(snapshot) },
+  ])
+
+  counts(shown.matching)
+}
+
+fn counts(counted: Tally) {
+  percent = Run { text: counted.sick_percent().pad_start(percent_width), style: dim }
+  cells = columns.map(kind => {
+    text = counted.count(kind).with_commas().pad_start(column_width - 1)
+    Run { text: " {text}", style: shade.text_style(kind) }
+  })
+
+  ui.styled_text([percent] + cells, wraps: false)
+}
