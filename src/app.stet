@@ -1,5 +1,6 @@
 // What the engineer is looking at, and what they can do to it.
 import ./fleet { AttributeId, Fleet, Machine, MachineId }
+import ./flight { Flight }
 import ./health { Tally }
 import ./inquiry { Inquiry }
 import ./mosaic { Positive }
@@ -16,6 +17,7 @@ pub type App {
   pub readonly selected: MachineId = 0,
   pub readonly level: Level = :section,
   pub readonly grouping: AttributeId = fleet.building,
+  pub flight: Flight? = none,
   pub dialog: Dialog? = none,
 }
 
@@ -82,6 +84,7 @@ pub fn App.zoom_out(edit self) {
 pub fn App.group_by(edit self, attribute: AttributeId) {
   claim @selected == old @selected
 
+  @flight = Flight.new(@wall, @level)
   @grouping = attribute
   @wall = Frozen.of(Wall.arrange(@snapshot.value, attribute, @inquiry.explanations()))
   @level = :section

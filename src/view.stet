@@ -2,6 +2,7 @@
 import extra/term_ui as ui
 import extra/tui { Run, Style }
 import ./app { App }
+import ./flight
 import ./health { Health, Tally }
 import ./inquiry_view
 import ./keys { Command }
@@ -45,9 +46,14 @@ pub fn show(edit app: App, ink: Ink) {
   machine_line(app)
   ui.label(keys.reminder, style: dim)
   dialogs.show(edit app, ink)
+  if app.flight is some(current) and ui.every("flight", flight.frame_time) {
+    app.flight = current.next()
+  }
 }
 
 fn obey(edit app: App, command: Command, page: Page) {
+  // Nobody has to wait for the specks to land.
+  app.flight = none
   match command {
     :move(:up) if app.level == :details => ui.scroll_by("details", -1)
     :move(:down) if app.level == :details => ui.scroll_by("details", 1)
@@ -95,7 +101,15 @@ fn wall_area(app: App, ink: Ink) {
     width = Positive.of(frame.columns) else return
     height = Positive.of(frame.rows) else return
     page = app.page(width, height)
-    wall_view.draw(edit frame, app.snapshot.value, app.wall.value, page, app.position(), ink)
+    wall_view.draw(
+      edit frame,
+      app.snapshot.value,
+      app.wall.value,
+      page,
+      app.position(),
+      ink,
+      app.flight,
+    )
   })
 }
 

@@ -13,12 +13,23 @@ fn render(edit session: ui.Session, edit state: App) -> Text {
   frame.text()
 }
 
+// Returns each frame until nothing is moving.
+fn frames(edit session: ui.Session, edit state: App) -> List<Text> {
+  var shown: List<Text> = [render(edit session, edit state)]
+  while session.next_timeout() is some(wait) {
+    session.advance(wait)
+    shown.push(render(edit session, edit state))
+  }
+
+  shown
+}
+
 // Returns the text on the screen after these keys are typed.
 fn screen_after(keys: Str, size: (Int, Int) = (100, 30)) -> Text {
   var state = small_demo(), session = ui.Session.new(size)
   _ = render(edit session, edit state)
   session.send_keys(keys)
-  render(edit session, edit state)
+  frames(edit session, edit state).last() else panic("there's always a frame")
 }
 
 test "the wall opens on the buildings, with the three counts and a sick machine selected" {
@@ -124,6 +135,21 @@ test "choosing a suspect gathers its machines, and the leftovers are ranked in t
   expect screen_after("1111").contains("Nothing separates the sick")
 }
 
+test "the specks fly into their block in less than a second, or at once if a key is pressed" {
+  var state = small_demo(), session = ui.Session.new((100, 30))
+  _ = render(edit session, edit state)
+  session.send_keys("1")
+  shown = frames(edit session, edit state)
+  expect flight.frame_time * shown.size < 1s and Set.of(shown).size > 10
+
+  // The block is at the top left.
+  red_in_block = shown.map(screen => screen.lines()[5].char_list()[..20].count(c => c == '#'))
+  expect red_in_block[0] <= 2 and red_in_block[shown.size - 1] >= 12
+
+  session.send_keys("1l")
+  expect frames(edit session, edit state).size == 1
+}
+
 test "u undoes an explanation, and a number with no suspect does nothing" {
   expect screen_after("11u") == screen_after("1")
   expect screen_after("1uu") == screen_after("")
@@ -186,6 +212,7 @@ test "whatever is pressed or resized, the selection is in view and the counts ad
   _ = render(edit session, edit state)
   for (step, columns, rows) in steps.first_items(30) {
     before = state.selected
+    session.advance(flight.frame_time)
     session.resize((columns, rows))
     session.send_keys(step.keys)
     screen = render(edit session, edit state)

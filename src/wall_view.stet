@@ -1,7 +1,8 @@
 // Draws a page of the wall. Each tile is a name above a mosaic of its machines.
 import extra/tui { Frame, Style }
 import ./fleet { Fleet }
-import ./health { Health }
+import ./flight { Flight }
+import ./health { Health, Tally }
 import ./mosaic { Mosaic, Rect }
 import ./page { Page, Tile }
 import ./partition { Span }
@@ -12,11 +13,24 @@ import ./wall { Wall }
 // A tile that's at least this tall has room for its counts, and for a gap below it.
 const roomy_height = 6
 
-pub fn draw(edit frame: Frame, snapshot: Fleet, wall: Wall, page: Page, selected: Size, ink: Ink) {
+// `selected` is a position on the wall, and `page` has to be the one around it.
+pub fn draw(
+  edit frame: Frame,
+  snapshot: Fleet,
+  wall: Wall,
+  page: Page,
+  selected: Size,
+  ink: Ink,
+  flight: Flight? = none,
+) {
   var picture = Picture.new(frame.columns, frame.rows)
-  for tile in page.tiles { paint(edit picture, wall, tile.span, mosaic_of(tile)) }
-  picture.draw(edit frame, ink)
+  if flight is some(current) {
+    paint_in_flight(edit picture, snapshot, wall, page, selected, current)
+  } else {
+    for dot in dots_on(wall, page) { picture.fill(dot.rect, Shade.of(dot.tally)) }
+  }
 
+  picture.draw(edit frame, ink)
   for tile in page.tiles {
     draw_heading(edit frame, snapshot, wall, page, tile, is_selected: tile.span.has(selected))
   }
@@ -51,12 +65,47 @@ fn dot_at(page: Page, position: Size) -> Rect? {
   dots.rect(dots.dot_of(position - tile.span.start))
 }
 
-fn paint(edit picture: Picture, wall: Wall, machines: Span, dots: Mosaic) {
-  for dot in 0..dots.dots {
-    part = dots.span(dot)
-    counted =
-      wall.tally(Span { start: machines.start + part.start, end: machines.start + part.end })
-    picture.fill(dots.rect(dot), Shade.of(counted))
+type Dot { span: Span, tally: Tally, rect: Rect }
+
+fn dots_on(wall: Wall, page: Page) -> List<Dot> {
+  var found = List<Dot>()
+  for tile in page.tiles {
+    dots = mosaic_of(tile)
+    for dot in 0..dots.dots {
+      part = dots.span(dot)
+      span = Span { start: tile.span.start + part.start, end: tile.span.start + part.end }
+      found.push(Dot { span, tally: wall.tally(span), rect: dots.rect(dot) })
+    }
+  }
+
+  found
+}
+
+// Each red dot comes from where its first sick machine was. If that wasn't on the screen, it's in
+// its place from the start.
+fn paint_in_flight(
+  edit picture: Picture,
+  snapshot: Fleet,
+  wall: Wall,
+  page: Page,
+  selected: Size,
+  flight: Flight,
+) {
+  dots = dots_on(wall, page)
+  for dot in dots {
+    picture.fill(dot.rect, Shade.of(Tally { ..dot.tally, sick: 0 }))
+  }
+
+  before = flight.wall_before.value
+  was_selected = before.positions[wall.order[selected]]
+  page_before = Page.around(
+    snapshot, before, flight.level_before, was_selected, page.grid.width, page.grid.height,
+  )
+  for dot in dots {
+    ids = wall.order[dot.span.start..dot.span.end]
+    sick = ids.first_where(id => snapshot.machines[id].health == :sick) else continue
+    from = dot_at(page_before, before.positions[sick]) else dot.rect
+    picture.fill(flight.place(from, dot.rect), Shade.of(dot.tally))
   }
 }
 

@@ -36,7 +36,7 @@ test "on a screen of any size, the selected machine is marked and no sick one is
 
   shown = Page.around(snapshot, wall, level, selected, width, height)
   var picture = Picture.new(width, height), frame = Frame.new((width, height))
-  for tile in shown.tiles { paint(edit picture, wall, tile.span, mosaic_of(tile)) }
+  for dot in dots_on(wall, shown) { picture.fill(dot.rect, Shade.of(dot.tally)) }
   picture.draw(edit frame, :marks)
   lines = frame.text().lines()
   for position, id in wall.order {
