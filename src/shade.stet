@@ -6,7 +6,7 @@ import ./health { Health, Tally }
 // `mark` is for a terminal that doesn't have those. Healthy is gray and not green, so that people
 // who can't tell red from green still see the specks.
 pub table Shade | color: u8 | mark: Str | health: Health {
-  healthy       | 238       | "·"       | :healthy
+  healthy       | 236       | "·"       | :healthy
   some_silent   | 24        | "?"       | :silent
   mostly_silent | 33        | "?"       | :silent
   barely_sick   | 52        | ":"       | :sick

@@ -13,18 +13,20 @@ import ./wall_view
 import ./dialogs
 import ./fleet
 
+// The title is above the wall, and the path, the machine and the keys are below it.
+const text_rows = 4
+
 const bold = Style { bold: true }
 const dim = Style { dim: true }
 
 // This runs again after every key, so the state only changes inside a handler.
 pub fn show(edit app: App, ink: Ink) {
-  title_line(app)
   ui.with_size((columns, rows) => {
     panel_width = min(inquiry_view.width, columns / 2)
 
     // The keys still work on a terminal that's too small to show any of the wall.
-    page = app.page(max(columns - panel_width, 1), max(rows - 1, 1))
-    path_line(app, page)
+    page = app.page(max(columns - panel_width, 1), max(rows - text_rows, 1))
+    title_line(app, page)
     ui.row(height: :fill, () => {
       ui.column(width: :fill, () => {
         if app.level == :details { details(app) } else { wall_area(app, ink) }
@@ -35,20 +37,25 @@ pub fn show(edit app: App, ink: Ink) {
       })
     })
 
-    ui.intercept_keys(event => {
-      if app.dialog is not none { return false }
-      command = keys.command_for(event) else return false
-      obey(edit app, command, page)
-      true
-    })
+    path_line(app)
+    machine_line(app)
+    ui.label(keys.reminder, style: dim)
+    handle_keys(edit app, page)
   })
 
-  machine_line(app)
-  ui.label(keys.reminder, style: dim)
   dialogs.show(edit app, ink)
   if app.flight is some(current) and ui.every("flight", flight.frame_time) {
     app.flight = current.next()
   }
+}
+
+fn handle_keys(edit app: App, page: Page) {
+  ui.intercept_keys(event => {
+    if app.dialog is not none { return false }
+    command = keys.command_for(event) else return false
+    obey(edit app, command, page)
+    true
+  })
 }
 
 fn obey(edit app: App, command: Command, page: Page) {
@@ -72,10 +79,11 @@ fn obey(edit app: App, command: Command, page: Page) {
 
 fn line(take runs: List<Run>) { ui.styled_text(runs, wraps: false) }
 
-fn title_line(app: App) {
+fn title_line(app: App, page: Page) {
   counted = app.wall.tally(app.wall.whole())
   title = Run { text: counted.total().with_noun("machine", "machines"), style: bold }
-  remark = " (didn't report)  by {app.snapshot.attributes[app.grouping]}"
+  var remark = "  by {app.snapshot.attributes[app.grouping]}"
+  if page.page_count() > 1 { remark.add(", page {page.number()} of {page.page_count()}") }
   line([title] + count_runs(counted) + [Run { text: remark, style: dim }])
 }
 
@@ -87,13 +95,10 @@ fn count_runs(counted: Tally) -> List<Run> {
 }
 
 // Names the groups that the selected tile is in, and counts its machines.
-fn path_line(app: App, page: Page) {
-  position = app.position()
-  names = app.wall.path_to(app.snapshot.value, app.level, position)
-  path = Run { text: names.join(" › "), style: bold }
-  counts = count_runs(app.wall.tally(app.wall.span_at(app.level, position)))
-  pages = if page.page_count() > 1 { "  page {page.number()} of {page.page_count()}" } else { "" }
-  line([path] + counts + [Run { text: pages, style: dim }])
+fn path_line(app: App) {
+  names = app.wall.path_to(app.snapshot.value, app.level, app.position())
+  counted = app.wall.tally(app.wall.span_at(app.level, app.position()))
+  line([Run { text: names.join(" › "), style: bold }] + count_runs(counted))
 }
 
 fn wall_area(app: App, ink: Ink) {
@@ -115,6 +120,7 @@ fn wall_area(app: App, ink: Ink) {
 
 // Lists the selected machine's attributes, and how the machines that share each one are doing.
 fn details(app: App) {
+  ui.label("Machines that share each of its attributes", style: Style { ..bold, underline: true })
   ui.scroll("details", () => {
     for feature in app.machine().features {
       counted = app.feature_tallies.value[feature]
@@ -129,6 +135,7 @@ fn machine_line(app: App) {
   line([
     Run { text: "◆ {machine.name} ", style: bold },
     Run { text: machine.health.name, style: shade.text_style(machine.health) },
+    Run { text: if machine.health == :silent { " (didn't report)" } else { "" } },
     Run { text: " in {app.snapshot.full_name(machine.features[fleet.rack])}" },
   ])
 }

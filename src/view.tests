@@ -48,7 +48,7 @@ const page_down = "\x1b[6~"
 
 // Returns the path to the selected tile.
 fn path_after(keys: Str, size: (Int, Int) = (100, 30)) -> Text {
-  screen_after(keys, size).lines()[1].cut_text("  ").0
+  screen_after(keys, size).lines()[size.1 - 3].cut_text("  ").0
 }
 
 test "zooming goes from buildings through rows and racks to one machine, and back" {
@@ -104,7 +104,7 @@ const escape = "\x1b"
 test "g regroups the wall, and the selected machine stays in view" {
   by_version = screen_after("++gjjjj{down}\r")
   expect by_version.lines()[0].ends_with("by version")
-  expect by_version.lines()[2].starts_with("25.0-rc1")
+  expect by_version.lines()[1].starts_with("25.0-rc1")
   expect by_version.count("◆") == 2 and by_version.contains("◆ m003040")
 
   expect path_after("gjj\r") == "east/r01/k01"
@@ -143,7 +143,7 @@ test "the specks fly into their block in less than a second, or at once if a key
   expect flight.frame_time * shown.size < 1s and Set.of(shown).size > 10
 
   // The block is at the top left.
-  red_in_block = shown.map(screen => screen.lines()[5].char_list()[..20].count(c => c == '#'))
+  red_in_block = shown.map(screen => screen.lines()[4].char_list()[..20].count(c => c == '#'))
   expect red_in_block[0] <= 2 and red_in_block[shown.size - 1] >= 12
 
   session.send_keys("1l")
@@ -158,7 +158,7 @@ test "u undoes an explanation, and a number with no suspect does nothing" {
 
 test "grouping by an attribute keeps the blocks, and divides the leftovers" {
   screen = screen_after("1gjjjjj\r")
-  expect screen.lines()[2].starts_with("#1 firmware") and screen.contains("rest of 25.0-rc1")
+  expect screen.lines()[1].starts_with("#1 firmware") and screen.contains("rest of 25.0-rc1")
 }
 
 test "the suspects scroll on a short screen" {
