@@ -1,4 +1,5 @@
 import ./samples { Grouping, Server, fleet_of }
+import ./snapshot as reader
 import ./wall { Level }
 
 type Side = Int where 1 <= it <= 40
@@ -43,5 +44,26 @@ test "on a screen of any size, the selected machine is marked and no sick one is
     if snapshot.machines[id].health == :sick and dot_at(shown, position) is some(dot) {
       expect lines[dot.y / 2].char_list()[dot.x] is ':' | '+' | 'x' | 'X' | '#'
     }
+  }
+}
+
+test "a name with control or wide characters stays inside its tile" {
+  name = each("a\tb\tc", "a\nb", "\x1b[2Jx", "東京".repeat(20), "e\u{301}\u{200b}")
+  snapshot = reader.parse("machine,health,building,row,rack\nm,sick,\"{name}\",r,k\nn,ok,😀z,r,k")
+  wall = Wall.arrange(snapshot, fleet.building)
+  for width in 1..50 {
+    expect not drawn(snapshot, wall, :section, 0, (width, 4)).contains("\x1b")
+  }
+
+  heading = drawn(snapshot, wall, :section, 1, (42, 2)).lines()[0]
+  expect tui.display_width(heading.cut_text("😀z").0) == 21
+}
+
+test "tabs in a name don't carry it past its tile" {
+  snapshot = reader.parse("machine,health,building,row,rack\nm,sick,a\t\t\tb,r,k")
+  wall = Wall.arrange(snapshot, fleet.building)
+  for width in 2..30 {
+    expect tui.display_width(drawn(snapshot, wall, :section, 0, (width, 4)).lines()[0].trim_end())
+      < width
   }
 }
