@@ -20,6 +20,9 @@ pub type App {
   pub flight: Flight? = none,
   pub dialog: Dialog? = none,
 }
+  // The wall has the whole fleet, and the selected machine is on it.
+  claim @wall.order.size == @snapshot.machines.size
+  claim @selected < @wall.order.size
 
 pub type Dialog = help | grouping(highlighted: AttributeId)
 
@@ -35,9 +38,20 @@ pub fn App.new(take snapshot: Fleet) -> App {
 pub fn App.machine(self) -> read Machine { @snapshot.machines[@selected] }
 
 // Returns the selected machine's position on the wall.
-pub fn App.position(self) -> Size { @wall.positions[@selected] }
+pub fn App.position(self) -> Size {
+  claim @wall.order.get(result) == @selected
+
+  @wall.positions[@selected]
+}
 
 pub fn App.page(self, width: Positive, height: Positive) -> Page {
+  // The selected machine is in a tile that's wholly on the screen.
+  claim result.tiles.any(tile => {
+    tile.span.has(@position())
+      and tile.rect.x + tile.rect.width <= width
+      and tile.rect.y + tile.rect.height <= height
+  })
+
   Page.around(@snapshot.value, @wall.value, @level, @position(), width, height)
 }
 

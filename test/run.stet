@@ -35,6 +35,10 @@ fn main() {
   wait_for(terminal, edit screen, "north › r01 › k")
   terminal.add("1111".bytes)
   wait_for(terminal, edit screen, "#4 rack=west/r02/k14")
+  terminal.add("uuuugjj\r\x1b[H".bytes)
+  wait_for(terminal, edit screen, "west/r02/k14  36 sick  4 healthy  0 silent")
+  terminal.add("n++".bytes)
+  wait_for(terminal, edit screen, "Machines that share each of its attributes")
   terminal.add("q".bytes)
 
   // Read to the end, since it can't end while the terminal's buffer is full.
