@@ -11,3 +11,18 @@
 4. A machine that didn't report is never counted as healthy or as sick.
 5. Choosing an explanation gathers exactly its machines that weren't explained yet, and the next ranking is about the leftovers alone.
 6. A sick machine never looks healthy, however far out I zoom.
+
+## Other rules
+- A snapshot is refused whole, with the reason, if it has an unknown health, a repeated or empty machine name, a missing or unnamed column, or no machines. The exit code is 1.
+- Spaces around a cell are ignored, and so is the case of column names and of health. An empty attribute is a value of its own, shown as (blank).
+- A row belongs to its building and a rack to its row, so racks in different rows may share a name.
+- Names sort with their numbers by value, so r9 is before r10. A `slot` column orders the machines in a rack.
+- Buildings are in order of name. Any other grouping puts the highest rate of sickness first.
+- A rate of sickness is a share of the machines that reported.
+- Moving to a tile selects its first sick machine, or its first machine if none is sick.
+- Zooming passes over a level that would show a single tile.
+- Rearranging zooms all the way out. Choosing a suspect also goes back to grouping by building, so that the new block is near the selection.
+- A block has all of its suspect's unexplained machines, including healthy and silent ones.
+- Tiles on a page are the same size, however many machines they hold.
+- Rule 6 is about the wall at rest. For 0.6 s after it's rearranged, the red specks are on their way to their places.
+- At most nine suspects are listed. A very small fleet may have none, since luck could explain any pattern in it.
