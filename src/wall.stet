@@ -114,12 +114,7 @@ fn positions_in(order: [MachineId]) -> List<Size> {
   claim every position, id in order { result.get(id) == position }
 
   var positions = List.filled(order.size, Size(0))
-  for position, id in order {
-    invariant positions.size == order.size
-    invariant every done in 0..position { positions[order[done]] == done }
-
-    positions[id] = position
-  }
+  for position, id in order { positions[id] = position }
 
   positions
 }
