@@ -38,7 +38,7 @@ A suspect's machines have to be sick more often than the rest, by more than luck
 
 ## What's proved
 - Every machine has exactly one place in every arrangement. A place is in exactly one group at each zoom, and a tile's machine is in exactly one of its dots.
-- Zooming, regrouping, explaining and undoing don't change which machine is selected. Its tile is on the page that's worked out for the screen, and fits in the wall's area, whatever size that is.
+- Zooming, regrouping, explaining and undoing don't change which machine is selected. Its tile is on the page that's worked out for the screen, and fits in the wall's area, even if that's one cell.
 - A greater share of the sick machines than of the healthy ones have each listed suspect, and its three counts are exact. This is checked on every ranking, by a proved recount that drops any suspect that fails it.
 - A machine is assigned to the first chosen explanation that it meets, and to the leftovers only if it meets none.
 - A dot gets a sick shade just when its count has a sick machine, and the healthy shade just when it has no sick or silent one.
