@@ -31,6 +31,24 @@ test "q quits, and the terminal is put back" {
   expect Stdout.out.contains("web1")
 }
 
+test "the wall is in color just when the terminal has 256 of them, and NO_COLOR isn't set" {
+  run_as_written()
+  (name, value, has_colors) = each(
+    ("TERM", "xterm-256color", true),
+    ("COLORTERM", "truecolor", true),
+    ("TERM", "xterm", false),
+    ("NO_COLOR", "1", false),
+  )
+
+  var vars = Map<Text, Text>()
+  vars["TERM"] = "xterm-256color"
+  vars[name] = value
+  Stdin.after(2s, "q")
+  with Env = FakeEnv { arguments: ["fleet.csv"], vars } { expect main() == 0 }
+  expect Stdout.out.contains("48;5;196") == has_colors
+  expect Stdout.out.contains("###") == not has_colors
+}
+
 test "Ctrl-C isn't a success" {
   run_as_written()
   Stdin.after(1s, "\x03")

@@ -1,5 +1,6 @@
 // A picture of shaded pixels, two to a cell, and how it's put on the terminal.
 import extra/tui { Color, Frame, Run, Style }
+import ./looks
 import ./mosaic { Rect }
 import ./shade { Ink, Shade }
 
@@ -20,8 +21,16 @@ fn Picture.halves(self, column: Size, row: Size) -> (Shade?, Shade?) {
 }
 
 // Where a cell has to show one shade, it's the more alarming of its two.
-fn Picture.cell_shade(self, column: Size, row: Size) -> Shade? {
-  match @halves(column, row) {
+fn worse_of(halves: (Shade?, Shade?)) -> Shade? {
+  claim result == halves.0 or result == halves.1
+
+  // A sick half is never hidden, and a silent one never passes for healthy.
+  claim if halves.0?.health == :sick or halves.1?.health == :sick { result?.health == :sick }
+  claim if halves.0?.health == :silent or halves.1?.health == :silent {
+    result?.health is some(:silent | :sick)
+  }
+
+  match halves {
     (some(top), some(bottom)) => if Int(top) > Int(bottom) { top } else { bottom }
     (top, bottom) => top else bottom
   }
@@ -32,7 +41,7 @@ pub fn Picture.draw(self, edit frame: Frame, ink: Ink) {
     for column in 0..@columns {
       (glyph, style) = match ink {
         :colors => colored_cell(@halves(column, row))
-        :marks => marked_cell(@cell_shade(column, row))
+        :marks => marked_cell(worse_of(@halves(column, row)))
       }
 
       frame.put(column, row, glyph, style)
@@ -41,6 +50,10 @@ pub fn Picture.draw(self, edit frame: Frame, ink: Ink) {
 }
 
 fn colored_cell(halves: (Shade?, Shade?)) -> (Str, Style) {
+  // Each half is red, blue or gray just when its own pixel is sick, silent or healthy.
+  claim looks.of_upper_half(result.0, result.1) == halves.0?.health
+  claim looks.of_lower_half(result.0, result.1) == halves.1?.health
+
   match halves {
     (some(top), some(bottom)) if top == bottom => (" ", Style { background: color_of(top) })
     (some(top), bottom) => ("▀", Style { color: color_of(top), background: color_of(bottom) })
@@ -50,6 +63,8 @@ fn colored_cell(halves: (Shade?, Shade?)) -> (Str, Style) {
 }
 
 fn marked_cell(shown: Shade?) -> (Str, Style) {
+  claim looks.of_mark(result.0) == shown?.health
+
   if shown is some(each) { (each.mark, shade.text_style(each.health)) } else { (" ", Style {}) }
 }
 
@@ -67,7 +82,7 @@ pub fn swatch(shown: Shade, ink: Ink) -> Run {
 pub fn Picture.draw_marker(self, edit frame: Frame, area: Rect, ink: Ink) {
   column = area.x + (area.width - 1) / 2
   row = (area.y + (area.height - 1) / 2) / 2
-  under = @cell_shade(column, row)
+  under = worse_of(@halves(column, row))
   style = match ink {
     :colors => Style { color: :numbered(231), background: color_of(under), bold: true }
     :marks => Style { ..marked_cell(under).1, reverse: true }
@@ -86,4 +101,13 @@ test "a cell shows both of its pixels in color, and the worse one as a mark" {
   picture.draw(edit frame, :colors)
   expect frame.text().trim() == "▀▀▄"
   expect frame.runs()[0][1].style == Style { color: :numbered(236), background: :numbered(196) }
+}
+
+test "a pixel that's alone in its cell has its own color, in either half" {
+  shown = each(Shade.all)
+  var picture = Picture.new(2, 1), frame = Frame.new((2, 1))
+  picture.fill(Rect { x: 0, y: 0, width: 1, height: 1 }, shown)
+  picture.fill(Rect { x: 1, y: 1, width: 1, height: 1 }, shown)
+  picture.draw(edit frame, :colors)
+  expect frame.runs() == [[Run { text: "▀▄", style: Style { color: :numbered(shown.color) } }]]
 }

@@ -61,3 +61,11 @@ expect Shade.of(Tally { healthy: 99_999, sick: 1 }) == :barely_sick
 expect Shade.of(Tally { healthy: 1, sick: 1, silent: 50 }) == :mostly_sick
 expect Shade.of(Tally { healthy: 50, silent: 1 }) == :some_silent
 expect Shade.of_one(:silent) == :mostly_silent
+
+test "a dot is a brighter red if more of its machines are sick" {
+  colors = [1, 2, 3, 9, 10, 24, 25, 49, 50, 100].map(sick => {
+    Shade.of(Tally { sick, healthy: 100 - sick, silent: 500 }).color
+  })
+
+  expect colors == [52, 52, 88, 88, 124, 124, 160, 160, 196, 196]
+}

@@ -1,4 +1,6 @@
+import ./looks
 import ./samples { Grouping, Server, fleet_of }
+import ./screens
 import ./snapshot as reader
 import ./wall { Level }
 
@@ -44,6 +46,99 @@ test "on a screen of any size, the selected machine is marked and no sick one is
     if snapshot.machines[id].health == :sick and dot_at(shown, position) is some(dot) {
       expect lines[dot.y / 2].char_list()[dot.x] is ':' | '+' | 'x' | 'X' | '#'
     }
+  }
+}
+
+// Returns the most alarming health among the machines at each pixel, or with marks at each cell.
+fn worst_health(snapshot: Fleet, wall: Wall, shown: Page, ink: Ink) -> Map<(Int, Int), Health> {
+  var worst = Map<(Int, Int), Health>()
+  for kind in [Health.healthy, :silent, :sick] {
+    for position, id in wall.order {
+      if snapshot.machines[id].health != kind { continue }
+      dot = dot_at(shown, position) else continue
+      for x in dot.x..dot.x + dot.width {
+        for y in dot.y..dot.y + dot.height {
+          worst[(x, if ink == :marks { y / 2 } else { y })] = kind
+        }
+      }
+    }
+  }
+
+  worst
+}
+
+fn expect_true_picture(
+  snapshot: Fleet,
+  wall: Wall,
+  level: Level,
+  selected: Size,
+  size: (Int, Int),
+  ink: Ink,
+) {
+  var frame = Frame.new(size)
+  shown = Page.around(snapshot, wall, level, selected, size.0, size.1)
+  draw(edit frame, snapshot, wall, shown, selected, ink)
+  worst = worst_health(snapshot, wall, shown, ink)
+  for row, cells in screens.cells(frame) {
+    for x, cell in cells {
+      is_marker = cell.text == "◆"
+      if ink == :marks {
+        expected = worst.get((x, row))
+        if is_marker {
+          expect cell.style.reverse and (cell.style.color == :red) == (expected == :sick)
+        } else {
+          expect looks.of_mark(cell.text) == expected
+        }
+      } else {
+        halves = [worst.get((x, 2 * row)), worst.get((x, 2 * row + 1))]
+        seen = [
+          looks.of_upper_half(cell.text, cell.style),
+          looks.of_lower_half(cell.text, cell.style),
+        ]
+        if is_marker {
+          expect seen[0] == [Health.sick, :silent, :healthy].first_where(kind => halves.has(kind))
+        } else {
+          expect seen == halves
+        }
+      }
+    }
+  }
+}
+
+type Neighbors = Int where 0 <= it <= 60
+
+test "every pixel looks like the worst of its machines, in color and in marks" (
+  first: Server,
+  others: List<(Server, Neighbors)>,
+  grouping: Grouping,
+  level: Level,
+  choice: u16,
+  width: Side,
+  height: Side,
+) {
+  set_time_limit(120s)
+  crowd = others.first_items(8).flat_map(((one, neighbors)) => {
+    [one] + List.filled(neighbors, Server { ..one, health: :healthy })
+  })
+
+  snapshot = fleet_of([first] + crowd)
+  wall = Wall.arrange(snapshot, grouping)
+  selected = Int(choice) % snapshot.machines.size
+  for ink in Ink.all {
+    expect_true_picture(snapshot, wall, level, selected, (width, height), ink)
+  }
+}
+
+test "one sick or silent machine among hundreds shows, in either half of any cell" {
+  set_time_limit(120s)
+  var servers = List.filled(400, server(:healthy, 0))
+  servers[each(0..8) * 50 + 7] = server(each(Health.sick, :silent), 0)
+  snapshot = fleet_of(servers)
+  wall = Wall.arrange(snapshot, fleet.building)
+
+  // The smaller screens have 200 and 50 machines to a dot, and the largest has one.
+  for size in [(1, 1), (3, 3), (40, 40)] {
+    for ink in Ink.all { expect_true_picture(snapshot, wall, :section, 0, size, ink) }
   }
 }
 
