@@ -1,6 +1,6 @@
 // Small fleets for the other modules' tests.
-import ./fleet { Fleet }
-import ./health { Health }
+import ./fleet { Fleet, Machine }
+import ./health { Health, Tally }
 import ./snapshot
 
 // There are few values, so that generated machines often share one.
@@ -21,3 +21,27 @@ pub fn fleet_of(servers: [Server]) -> Fleet {
 
 // The attributes of such a fleet: building, row, rack, feed and version.
 pub type Grouping = Int where 0 <= it <= 4
+
+pub type Several = Int where 0 <= it <= 25
+
+// A server, and how many more there are with its attributes. A few of these give enough evidence
+// for a ranking, and three counts that differ.
+pub data Cluster { server: Server, sick: Several, healthy: Several, silent: Several }
+
+pub fn fleet_of_clusters(clusters: [Cluster]) -> Fleet {
+  fleet_of(clusters.flat_map(cluster => {
+    [cluster.server]
+      + List.filled(cluster.sick, Server { ..cluster.server, health: :sick })
+      + List.filled(cluster.healthy, Server { ..cluster.server, health: :healthy })
+      + List.filled(cluster.silent, Server { ..cluster.server, health: :silent })
+  }))
+}
+
+// Counts without the program's help, to check its counts by.
+pub fn plain_tally(machines: [Machine]) -> Tally {
+  Tally {
+    sick: machines.count(machine => machine.health == :sick),
+    healthy: machines.count(machine => machine.health == :healthy),
+    silent: machines.count(machine => machine.health == :silent),
+  }
+}

@@ -1,7 +1,10 @@
 // A Session runs the view with no terminal.
 import ./demo
-import ./samples { Server, fleet_of }
+import ./fleet { Machine }
+import ./partition { Span }
+import ./samples { Cluster, Server, fleet_of, fleet_of_clusters, plain_tally }
 import ./snapshot
+import ./suspect { Condition }
 
 // The demo, with 12,000 machines.
 fn small_demo() -> App { App.new(snapshot.parse(demo.snapshot(3))) }
@@ -232,4 +235,166 @@ test "whatever is pressed or resized, the selection is in view and the counts ad
     expect rest == state.inquiry.leftovers
     expect state.inquiry.suspects.all(each => each.among == rest)
   }
+}
+
+// This screen is large enough that only a tile's heading may have to leave out a count.
+const wall_columns = 120
+const large_screen = (wall_columns + inquiry_view.width, 70)
+
+fn cut_out(line: Str, from: Size, to: Size) -> Text {
+  line.pad_end(to).char_list()[from..to].map(char => "{char}").join("").trim()
+}
+
+fn three_counts(machines: [Machine]) -> Text {
+  counted = plain_tally(machines)
+  "{counted.sick} sick  {counted.healthy} healthy  {counted.silent} silent"
+}
+
+fn machines_in(state: App, span: Span) -> List<Machine> {
+  state.wall.order[span.start..span.end].map(id => state.snapshot.machines[id])
+}
+
+fn expect_true_headings(state: App, lines: [Str]) {
+  for tile in state.page(wall_columns, large_screen.1 - text_rows).tiles {
+    if tile.rect.height < 6 { continue }
+    counted = plain_tally(machines_in(state, tile.span))
+    var parts = [(counted.sick, "sick"), (counted.silent, "silent"), (counted.healthy, "healthy")]
+      .filter(((count, _)) => count > 0)
+      .map(((count, word)) => "{count} {word}")
+
+    while parts.join("  ").size >= tile.rect.width { _ = parts.pop() }
+    expect cut_out(lines[tile.rect.y + 2], tile.rect.x, tile.rect.x + tile.rect.width)
+      == parts.join("  ")
+  }
+}
+
+fn expect_true_details(state: App, lines: [Str]) {
+  for at, feature in state.machine().features {
+    sharing = state.snapshot.machines.filter(machine => machine.features[at] == feature)
+    expect cut_out(lines[2 + 2 * at], 0, wall_columns) == state.snapshot.describe(feature)
+    expect cut_out(lines[3 + 2 * at], 0, wall_columns)
+      == "{plain_tally(sharing).sick_percent()}  {three_counts(sharing)}"
+  }
+}
+
+fn meets(machine: Machine, condition: Condition) -> Bool {
+  Set.of(machine.features).has_all(Set.of([condition.first, condition.second else condition.first]))
+}
+
+fn panel_row(machines: [Machine]) -> Text {
+  counted = plain_tally(machines)
+  "{counted.sick_percent()} {counted.sick} {counted.healthy} {counted.silent}"
+}
+
+fn expect_true_panel(state: App, lines: [Str]) {
+  var left = copy state.snapshot.machines, explained = List<Text>()
+  for number, chosen in state.inquiry.chosen {
+    block = left.filter(machine => meets(machine, chosen.condition))
+    left.retain(machine => not meets(machine, chosen.condition))
+    explained.push("#{number + 1} {chosen.condition.describe(state.snapshot.value)}")
+    explained.push(panel_row(block))
+
+    on_wall = machines_in(state, state.wall.groups(:section).span(number))
+    expect on_wall == block
+  }
+
+  titles = "rate sick healthy silent"
+  var expected: List<Text> = ["Suspects"]
+  expected.push(if state.inquiry.suspects.is_empty() { why_none(left) } else { titles })
+  for place, ranked in state.inquiry.suspects {
+    expected.push("{place + 1} {ranked.condition.describe(state.snapshot.value)}")
+    expected.push(panel_row(left.filter(machine => meets(machine, ranked.condition))))
+  }
+
+  if not explained.is_empty() {
+    expected += ["Explained", titles] + explained + ["Leftovers", panel_row(left)]
+  }
+
+  // Long lines wrap, so this compares just the words.
+  panel = lines[1..lines.size - 3].map(line => cut_out(line, wall_columns, large_screen.0))
+  expect panel.join(" ").words().list().join(" ") == expected.join(" ")
+}
+
+fn why_none(left: [Machine]) -> Text {
+  if not left.any(machine => machine.health == :sick) {
+    return "There's no sick machine to explain."
+  }
+
+  if not left.any(machine => machine.health == :healthy) {
+    return "There's no healthy machine to compare with."
+  }
+
+  "Nothing separates the sick from the healthy better than luck would."
+}
+
+// Presses each of the keys in turn, and recounts all that the screen shows after each.
+fn expect_true_counts(clusters: [Cluster], presses: [Str]) {
+  var state = App.new(fleet_of_clusters(clusters)), session = ui.Session.new(large_screen)
+  all = state.snapshot.machines
+  _ = render(edit session, edit state)
+  for pressed in presses {
+    session.send_keys(pressed)
+    _ = render(edit session, edit state)
+    state.flight = none  // The specks would fly between a heading's words.
+    screen = render(edit session, edit state)
+    lines = screen.lines()
+    expect lines[0].starts_with(
+      "{all.size.with_noun("machine", "machines")}  {three_counts(all)}  by"
+    )
+
+    tile = machines_in(state, state.wall.span_at(state.level, state.position()))
+    expect lines[lines.size - 3].ends_with("  {three_counts(tile)}")
+
+    health = match state.machine().health {
+      :sick => "sick"
+      :healthy => "healthy"
+      :silent => "silent (didn't report)"
+    }
+
+    expect lines[lines.size - 2].starts_with("◆ {state.machine().name} {health} in ")
+    if state.level == :details {
+      expect_true_details(state, lines)
+    } else {
+      expect_true_headings(state, lines)
+    }
+
+    expect_true_panel(state, lines)
+  }
+}
+
+test "every count on the screen is right, whatever is pressed" (
+  first: Cluster,
+  others: List<Cluster>,
+  steps: List<Step>,
+) {
+  set_time_limit(120s)
+
+  // Whatever the steps are, it ends with an explanation and then a machine's details.
+  presses = steps.first_items(8).map(step => step.keys) + ["", "1", "+++++", "l"]
+  expect_true_counts([first] + others.first_items(7), presses)
+}
+
+fn cluster(place: samples.Few, feed: samples.Few, counts: (Int, Int, Int)) -> Cluster {
+  server = Server { health: :silent, building: place, row: 0, rack: 0, feed, version: place }
+  Cluster { server, sick: counts.0, healthy: counts.1, silent: counts.2 }
+}
+
+test "silent machines are counted apart in tiles, suspects, blocks, leftovers and details" {
+  clusters = [
+    cluster(0, 0, (20, 2, 6)),
+    cluster(0, 1, (0, 25, 3)),
+    cluster(1, 0, (18, 1, 4)),
+    cluster(1, 1, (1, 24, 9)),
+    cluster(2, 2, (9, 3, 12)),
+  ]
+
+  expect App.new(fleet_of_clusters(clusters)).inquiry.suspects[0].matching
+    == Tally { sick: 38, healthy: 3, silent: 12 }
+  expect_true_counts(clusters, ["", "1", "1", "+++++", "l", "u", "gjjj\r", "u"])
+}
+
+test "silent machines are no healthy ones to compare with" {
+  var state = App.new(fleet_of_clusters([cluster(0, 0, (5, 0, 5))]))
+  var session = ui.Session.new((80, 24))
+  expect render(edit session, edit state).contains("There's no healthy machine")
 }

@@ -33,6 +33,19 @@ test "by another attribute, the sickest come first, and silent machines don't af
   expect names(snapshot, wall, :rack) == ["de", "b", "c", "f", "a"]
 }
 
+test "a group's rate of sickness is of the machines that reported" {
+  snapshot = reader.parse("""
+    machine,health,building,row,rack,feed
+    a,sick,b,r,k,half
+    b,healthy,b,r,k,half
+    c,sick,b,r,k,whole
+    d,silent,b,r,k,whole
+    e,silent,b,r,k,whole
+    """)
+
+  expect names(snapshot, Wall.arrange(snapshot, 3), :section) == ["cde", "ab"]
+}
+
 test "each explanation gathers the machines that an earlier one didn't" {
   snapshot = reader.parse(by_feed)
   (b, c) = (snapshot.machines[1].features, snapshot.machines[2].features)
