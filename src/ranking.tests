@@ -1,7 +1,7 @@
 import random
 import ./demo
 import ./health { Health }
-import ./samples { Server, fleet_of }
+import ./samples { Server, fleet_of, plain_tally }
 import ./snapshot as reader
 
 // Some machines in one rack, all with the same attributes x, y and z.
@@ -53,6 +53,13 @@ test "silent machines neither accuse a value nor clear it" {
     Batch { values: "dark,-,-", silent: 300 },
     Batch { values: "dying,-,-", sick: 6, silent: 900 },
   ]) == ["x=dying"]
+}
+
+test "values that only silent machines have don't make it harder to beat luck" {
+  values: List<Text> = List.filled_by(200, at => "dark{at},-,-")
+  dark = List.filled_by(200, at => Batch { values: values[at], silent: 1 })
+  reporting = [Batch { values: "bad,-,-", sick: 2 }, Batch { values: "fine,-,-", healthy: 20 }]
+  expect ranked_batches(dark + reporting) == ["x=bad"]
 }
 
 test "nothing is ranked if no machine is sick, none is healthy or none reported" {
@@ -134,6 +141,26 @@ test "two attributes of the same machines are both listed" {
   ]) == ["x=a", "y=p"]
 }
 
+test "a suspect that overlaps the best is listed just when it has nine tenths of its weight" {
+  // y=p has all of x=a's machines, and some healthy ones too. With 8 of those it has 90.6% of the
+  // weight, and with 9 it has 89.7%.
+  (extra, expected) = each((8, "x=a y=p"), (9, "x=a"))
+  suspects = ranked_batches([
+    Batch { values: "a,p,-", sick: 60, healthy: 4 },
+    Batch { values: "b,p,-", healthy: extra },
+    Batch { values: "b,q,-", healthy: 600 - extra },
+  ])
+
+  expect suspects.join(" ") == expected
+}
+
+test "of a dozen separate causes, the nine strongest are listed" {
+  values: List<Text> = List.filled_by(12, at => "c{at},-,-")
+  causes = List.filled_by(12, at => Batch { values: values[at], sick: 10 + at })
+  expect ranked_batches(causes + [Batch { values: "fine,-,-", healthy: 1000 }])
+    == [11, 10, 9, 8, 7, 6, 5, 4, 3].map(at => "x=c{at}")
+}
+
 test "a second cause inside a broad one is listed too" {
   suspects = ranked_batches([
     Batch { values: "new,hot,-", sick: 20 },
@@ -150,32 +177,72 @@ test "the demo's four faults are found, and nothing else" {
     == ["firmware=4.2.1 + nic=cx6", "feed=east-7", "version=25.0-rc1", "rack=west/r02/k14"]
 }
 
-// Finds the best weight by counting each feature and each pair separately.
-fn plain_best_weight(snapshot: Fleet) -> F64 {
-  reporting = snapshot.machines.filter(machine => machine.health != :silent)
-  var best = 0.0
+// A feature or a pair, with the weight that it has and the weight that luck could give it.
+data Trial { condition: Condition, members: Set<Text>, weight: F64, needed: F64 }
+
+// Counts each feature and each pair separately, and returns those that beat luck. Among equals, a
+// single feature comes before a pair.
+fn plain_trials(snapshot: Fleet, reporting: [Machine]) -> List<Trial> {
+  var singles = List<Trial>(), pairs = List<Trial>()
   for first in 0..snapshot.features.size {
+    with_first = reporting.filter(machine => machine.features.has(first))
     for second in first..snapshot.features.size {
-      both = reporting.filter(each => each.features.has(first) and each.features.has(second))
+      both = with_first.filter(machine => machine.features.has(second))
       if not both.any(machine => machine.health == :sick) { continue }
-      with_first = reporting.filter(machine => machine.features.has(first))
       with_second = reporting.filter(machine => machine.features.has(second))
       first_cost = plain_cost(snapshot, reporting, first)
       second_cost = plain_cost(snapshot, reporting, second)
-      weight = plain_weight(both, reporting)
-      is_listed = if first == second {
-        weight >= first_cost + 2.0
-      } else {
-        weight >= first_cost + second_cost + 2.0
-          and plain_weight(both, with_first) >= second_cost + 2.0
-          and plain_weight(both, with_second) >= first_cost + 2.0
+      members = Set.of(both.map(machine => machine.name))
+      weight = checked_weight(both, reporting)
+      if first == second {
+        singles.push(Trial {
+          condition: Condition { first },
+          members,
+          weight,
+          needed: first_cost + 2.0,
+        })
+      } else if plain_weight(both, with_first) >= second_cost + 2.0
+          and plain_weight(both, with_second) >= first_cost + 2.0 {
+        needed = first_cost + second_cost + 2.0
+        pairs.push(Trial { condition: Condition { first, second }, members, weight, needed })
       }
-
-      if is_listed and weight > best { best = weight }
     }
   }
 
-  best
+  (singles + pairs).filter(trial => trial.weight >= trial.needed).sorted_by(trial => -trial.weight)
+}
+
+// Returns whether the trial still beats luck among the machines of one stronger suspect, or among
+// those of none. A machine goes with the first suspect that it has.
+fn stands_alone(trial: Trial, stronger: [Trial], reporting: [Machine]) -> Bool {
+  layers = reporting.group_by(
+    machine => stronger.find_where(each => each.members.has(machine.name)) else -1
+  )
+  layers.any((_, layer) => {
+    plain_weight(layer.filter(machine => trial.members.has(machine.name)), layer) >= trial.needed
+  })
+}
+
+fn plain_ranking(snapshot: Fleet, machines: [Machine]) -> List<Condition> {
+  reporting = machines.filter(machine => machine.health != :silent)
+  var listed = List<Trial>()
+  for trial in plain_trials(snapshot, reporting) {
+    if listed.is_empty()
+        or trial.weight >= 0.9 * listed[0].weight
+        or stands_alone(trial, listed, reporting) {
+      listed.push(trial)
+    }
+  }
+
+  listed.first_items(9).map(trial => trial.condition)
+}
+
+// Checks the program's weight against the plain one, and returns it. Different counts can have the
+// same weight, and then it's the program's rounding that puts them in order.
+fn checked_weight(part: [Machine], whole: [Machine]) -> F64 {
+  weight = evidence.weigh(plain_tally(part), plain_tally(whole))
+  expect (weight - plain_weight(part, whole)).abs() < 0.000001
+  weight
 }
 
 fn plain_cost(snapshot: Fleet, reporting: [Machine], feature: FeatureId) -> F64 {
@@ -207,13 +274,61 @@ fn plain_weight(part: [Machine], whole: [Machine]) -> F64 {
   sum
 }
 
-test "the first suspect is as strong as a plain search finds, and the rest follow in order" (
+// Compares the whole ranking, and then those of the leftovers as the first suspects are chosen.
+fn expect_plain_rankings(snapshot: Fleet) {
+  var left = copy snapshot.machines
+  for _ in 0..3 {
+    conditions = rank(snapshot, left).map(each => each.condition)
+    expect conditions == plain_ranking(snapshot, left)
+    chosen = conditions.first() else return
+    left.retain(machine => not chosen.matches(machine))
+  }
+}
+
+test "the ranking is what a plain search finds, in a crowd with many ties" (
   first: Server,
   others: List<Server>,
 ) {
   set_time_limit(120s)
-  snapshot = fleet_of(crowd_of([first] + others.first_items(11)))
-  weights = rank(snapshot, snapshot.machines).map(each => evidence.weigh(each.matching, each.among))
-  expect ((weights.first() else 0.0) - plain_best_weight(snapshot)).abs() < 0.000001
-  for at in 1..weights.size { expect weights[at] <= weights[at - 1] }
+  expect_plain_rankings(fleet_of(crowd_of([first] + others.first_items(11))))
+}
+
+// Generated lists seldom have a suspect that's close to a limit. These fleets have up to three
+// overlapping faults of any strength, and so they have many.
+fn faulty_fleet(seed: u64) -> Fleet {
+  var rng = random.new(seed)
+  faults = List.filled_by(1 + rng.below(3), _ => {
+    (List.filled_by(1 + rng.below(2), _ => (rng.below(5), rng.below(3))), 0.3 + 0.7 * rng.float())
+  })
+
+  var servers = List<Server>()
+  for _ in 0..10 + rng.below(20) {
+    values = List.filled_by(5, _ => samples.Few(rng.below(3)))
+    var chance = 0.03
+    for (causes, strength) in faults {
+      if causes.all(((attribute, value)) => values[attribute] == value) {
+        chance = max(chance, strength)
+      }
+    }
+
+    [building, row, rack, feed, version] = values else panic("there are five")
+    for _ in 0..1 + rng.below(25) {
+      health: Health = if rng.chance(0.1) {
+        :silent
+      } else if rng.chance(chance) {
+        :sick
+      } else {
+        :healthy
+      }
+
+      servers.push(Server { health, building, row, rack, feed, version })
+    }
+  }
+
+  fleet_of(servers)
+}
+
+test "the ranking is what a plain search finds, in a fleet with overlapping faults" (seed: u64) {
+  set_time_limit(120s)
+  expect_plain_rankings(faulty_fleet(seed))
 }
