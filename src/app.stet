@@ -21,7 +21,7 @@ pub type App {
   pub dialog: Dialog? = none,
 }
   // The wall has the whole fleet, and the selected machine is on it.
-  claim @wall.order.size == @snapshot.machines.size
+  claim @wall.order.size == @snapshot.machines.size and @wall.machines == @snapshot.machines
   claim @selected < @wall.order.size
 
 pub type Dialog = help | grouping(highlighted: AttributeId)

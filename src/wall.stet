@@ -1,7 +1,7 @@
 // An arrangement of the fleet. It lines the machines up so that every group, at every level of
 // zoom, is one unbroken span of the line.
 import ./fleet { AttributeId, FeatureId, Fleet, Machine, MachineId }
-import ./health { Tally }
+import ./health { Health, Tally }
 import ./partition { Partition, Span }
 import ./suspect { Condition }
 
@@ -17,6 +17,8 @@ pub fn Level.outer(self) -> Level? { Level.all.get(Int(self) - 1) }
 pub type Section = block(Size) | leftovers(FeatureId)
 
 pub type Wall {
+  // The machines that were arranged. Only claims read this, so it takes no memory.
+  pub readonly machines: ProofOnly<List<Machine>>,
   pub readonly explanations: List<Condition>,
   // The machine at each position, and the position of each machine.
   pub readonly order: List<MachineId>,
@@ -29,11 +31,28 @@ pub type Wall {
   tallies_before: List<Tally>,
 }
   // Every machine has exactly one position, and every position has exactly one machine.
-  claim @positions.size == @order.size
+  claim @positions.size == @order.size and @machines.size == @order.size
   claim every id, position in @positions { @order.get(position) == id }
   claim every position, id in @order { @positions.get(id) == position }
   // Every level's groups cover all of the positions.
   claim every level in @levels { level.size() == @order.size }
+  claim are_running_tallies(@tallies_before, @machines, @order)
+
+// Says that `counted` has the true number of sick, healthy and silent machines among `ids`.
+pub spec fn is_tally_of(counted: Tally, machines: [Machine], ids: [MachineId]) -> Bool {
+  counted.sick == ids.count(id => has_health(machines, id, :sick))
+    and counted.healthy == ids.count(id => has_health(machines, id, :healthy))
+    and counted.silent == ids.count(id => has_health(machines, id, :silent))
+}
+
+pub spec fn has_health(machines: [Machine], id: MachineId, health: Health) -> Bool {
+  id < machines.size and machines[id].health == health
+}
+
+spec fn are_running_tallies(tallies: [Tally], machines: [Machine], order: [MachineId]) -> Bool {
+  tallies.size == order.size + 1
+    and every end, counted in tallies { is_tally_of(counted, machines, order[..end]) }
+}
 
 // Gathers a block for each explanation, and divides the leftovers by the attribute `grouping`.
 pub fn Wall.arrange(
@@ -42,6 +61,7 @@ pub fn Wall.arrange(
   explanations: [Condition] = [],
 ) -> Wall {
   claim result.order.size == snapshot.machines.size
+  claim result.machines == snapshot.machines
 
   homes = snapshot.machines.map(machine => section_for(machine, explanations, grouping))
   sections = sorted_sections(snapshot.machines, homes, grouping)
@@ -50,17 +70,19 @@ pub fn Wall.arrange(
   section_of = homes.map(home => numbers[home])
 
   order = line_up(section_of)
-  var tallies_before: List<Tally> = [Tally {}], so_far = Tally {}
-  for id in order {
-    so_far.add(snapshot.machines[id].health)
-    tallies_before.push(so_far)
-  }
-
   levels = Level.all.map(level => {
     Partition.of_runs(order.map(id => (section_of[id], place_at(level, snapshot, id))))
   })
 
-  Wall { explanations, order, positions: positions_in(order), sections, levels, tallies_before }
+  Wall {
+    machines: proof_only(snapshot.machines),
+    explanations,
+    positions: positions_in(order),
+    tallies_before: running_tallies(snapshot.machines, order),
+    order,
+    sections,
+    levels,
+  }
 }
 
 // A machine belongs to the first explanation that it meets.
@@ -119,6 +141,21 @@ fn positions_in(order: [MachineId]) -> List<Size> {
   positions
 }
 
+fn running_tallies(machines: [Machine], order: [MachineId]) -> List<Tally> {
+  claim are_running_tallies(result, machines, order)
+
+  var tallies: List<Tally> = [Tally {}], so_far = Tally {}
+  for position, id in order {
+    invariant is_tally_of(so_far, machines, order[..position])
+    invariant are_running_tallies(tallies, machines, order[..position])
+
+    so_far.add(machines[id].health)
+    tallies.push(so_far)
+  }
+
+  tallies
+}
+
 // Returns what tells this machine's group from the others in its section.
 fn place_at(level: Level, snapshot: Fleet, id: MachineId) -> Size {
   features = snapshot.machines[id].features
@@ -136,6 +173,8 @@ pub fn Wall.groups(self, level: Level) -> read Partition { @levels[Int(level)] }
 pub fn Wall.whole(self) -> Span { Span { start: 0, end: @order.size } }
 
 pub fn Wall.tally(self, span: Span) -> Tally {
+  claim span.end <= @order.size and is_tally_of(result, @machines, @order[span.start..span.end])
+
   @tallies_before[span.end].without(@tallies_before[span.start])
 }
 
