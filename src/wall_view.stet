@@ -8,7 +8,7 @@ import ./page { Page, Tile }
 import ./partition { Span }
 import ./picture { Picture }
 import ./shade { Ink, Shade }
-import ./wall { Wall }
+import ./wall { Wall, is_tally_of }
 
 // A tile that's at least this tall has room for its counts, and for a gap below it.
 const roomy_height = 6
@@ -67,7 +67,31 @@ fn dot_at(page: Page, position: Size) -> Rect? {
 
 type Dot { span: Span, tally: Tally, rect: Rect }
 
+spec fn is_counted(dot: Dot, wall: Wall) -> Bool {
+  dot.span.end <= wall.order.size
+    and is_tally_of(dot.tally, wall.machines, wall.order[dot.span.start..dot.span.end])
+}
+
+// However many machines share a dot, a sick one makes it red, and a silent one keeps it from gray.
+pub proof fn no_machine_hides_in_a_dot(wall: Wall, span: Span, position: Size) {
+  require span.has(position), span.end <= wall.order.size
+  claim if wall.machines[wall.order[position]].health == :sick {
+    Shade.of(wall.tally(span)).health == :sick
+  }
+
+  claim if wall.machines[wall.order[position]].health == :silent {
+    Shade.of(wall.tally(span)).health != :healthy
+  }
+}
+
 fn dots_on(wall: Wall, page: Page) -> List<Dot> {
+  // Each machine on the page is in a dot, and each dot has the true counts of its machines.
+  claim every tile in page.tiles {
+    every position in tile.span.start..tile.span.end { result.any(dot => dot.span.has(position)) }
+  }
+
+  claim every dot in result { is_counted(dot, wall) }
+
   var found = List<Dot>()
   for tile in page.tiles {
     dots = mosaic_of(tile)
