@@ -19,6 +19,17 @@ pub fn Partition.of_runs<K: Equal>(keys: [K]) -> Partition {
   require keys.size > 0
   claim result.size() == keys.size
 
+  // A group's keys are all the same, and differ from the key before it.
+  claim every group in 0..result.group_count() {
+    every position in result.cuts[group]..result.cuts[group + 1] {
+      keys[position] == keys[result.cuts[group]]
+    }
+  }
+
+  claim every group in 1..result.group_count() {
+    keys[result.cuts[group]] != keys[result.cuts[group] - 1]
+  }
+
   var cuts: List<Size> = [0]
   for position in 1..keys.size {
     if keys[position] != keys[position - 1] { cuts.push(position) }

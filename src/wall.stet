@@ -37,6 +37,24 @@ pub type Wall {
   // Every level's groups cover all of the positions.
   claim every level in @levels { level.size() == @order.size }
   claim are_running_tallies(@tallies_before, @machines, @order)
+  // Each section is one group at the outermost level, and has only machines that belong in it.
+  claim @levels.size > 0 and @sections.size == @levels[0].group_count()
+  claim @sections.all_distinct(section => section)
+  claim every group, section in @sections {
+    every position in @levels[0].cuts[group]..@levels[0].cuts[group + 1] {
+      belongs_in(section, @machines[@order[position]], @explanations)
+    }
+  }
+
+pub spec fn belongs_in(section: Section, machine: Machine, explanations: [Condition]) -> Bool {
+  match section {
+    :block(number) => number < explanations.size
+      and explanations[number].matches(machine)
+      and not explanations[..number].any(each => each.matches(machine))
+    :leftovers(feature) =>
+      machine.features.has(feature) and not explanations.any(each => each.matches(machine))
+  }
+}
 
 // Says that `counted` has the true number of sick, healthy and silent machines among `ids`.
 pub spec fn is_tally_of(counted: Tally, machines: [Machine], ids: [MachineId]) -> Bool {
@@ -61,18 +79,49 @@ pub fn Wall.arrange(
   explanations: [Condition] = [],
 ) -> Wall {
   claim result.order.size == snapshot.machines.size
-  claim result.machines == snapshot.machines
+  claim result.machines == snapshot.machines and result.explanations == explanations
+  claim every position, id in result.order {
+    if result.section_at(position) is :leftovers(feature) {
+      snapshot.machines[id].features.get(grouping) == feature
+    }
+  }
 
   homes = snapshot.machines.map(machine => section_for(machine, explanations, grouping))
-  sections = sorted_sections(snapshot.machines, homes, grouping)
-  var numbers = Map<Section, Size>()
-  for number, section in sections { numbers[section] = number }
-  section_of = homes.map(home => numbers[home])
-
+  section_of = places_in(sorted_sections(snapshot.machines, homes, grouping), homes)
   order = line_up(section_of)
   levels = Level.all.map(level => {
     Partition.of_runs(order.map(id => (section_of[id], place_at(level, snapshot, id))))
   })
+
+  sections = List.filled_by(levels[0].group_count(), group => homes[order[levels[0].cuts[group]]])
+
+  // The sections rise along the line, so none of them comes up twice.
+  spec cuts = levels[0].cuts
+  prove every group in 1..sections.size {
+    section_of[order[cuts[group] - 1]] < section_of[order[cuts[group]]]
+  }
+
+  prove every later in 0..sections.size {
+    every earlier in 0..later {
+      section_of[order[cuts[earlier]]] < section_of[order[cuts[later]]]
+    }
+  }
+
+  prove every later in 0..sections.size {
+    every earlier in 0..later { sections[earlier] != sections[later] }
+  }
+
+  prove every group in 0..sections.size {
+    every position in cuts[group]..cuts[group + 1] {
+      section_of[order[position]] == section_of[order[cuts[group]]]
+    }
+  }
+
+  prove every group, section in sections {
+    every position in cuts[group]..cuts[group + 1] { homes[order[position]] == section }
+  }
+
+  prove every id, home in homes { belongs_in(home, snapshot.machines[id], explanations) }
 
   Wall {
     machines: proof_only(snapshot.machines),
@@ -87,6 +136,8 @@ pub fn Wall.arrange(
 
 // A machine belongs to the first explanation that it meets.
 pub fn section_for(machine: Machine, explanations: [Condition], grouping: AttributeId) -> Section {
+  claim belongs_in(result, machine, explanations)
+  claim if result is :leftovers(feature) { machine.features.get(grouping) == feature }
   claim (result is :leftovers(_)) == not explanations.any(each => each.matches(machine))
   claim if result is :block(number) {
     number < explanations.size
@@ -113,6 +164,24 @@ fn sorted_sections(machines: [Machine], homes: [Section], grouping: AttributeId)
   })
 }
 
+// Returns each home's place among the sections.
+fn places_in(sections: [Section], homes: [Section]) -> List<Size> {
+  claim result.size == homes.size
+  claim every id, place in result { sections.get(place) == homes[id] }
+  claim every id, place in result {
+    every other, home in homes { (result[other] == place) == (home == homes[id]) }
+  }
+
+  var places = Map<Section, Size>()
+  for place, section in sections {
+    invariant every known, at in places { sections.get(at) == known }
+
+    places[section] = place
+  }
+
+  homes.map(home => places[home])
+}
+
 spec fn lists_each_once(order: [MachineId]) -> Bool {
   order.all(id => id < order.size)
     and order.all_distinct(id => id)
@@ -123,6 +192,9 @@ spec fn lists_each_once(order: [MachineId]) -> Bool {
 fn line_up(section_of: [Size]) -> List<MachineId> {
   claim result.size == section_of.size
   claim lists_each_once(result)
+  claim every later in 0..result.size {
+    every earlier in 0..later { section_of[result[earlier]] <= section_of[result[later]] }
+  }
 
   var order = List.filled_by(section_of.size, id => MachineId(id))
   order.sort_by_int(id => section_of[id])
@@ -202,6 +274,20 @@ pub fn Wall.siblings_at(self, level: Level, position: Size) -> Span {
 
 pub fn Wall.section_at(self, position: Size) -> Section {
   @sections[@groups(:section).group_at(position)]
+}
+
+// A machine is in an explanation's block just when that's the first one that it meets, and the
+// block is one group of the wall, with nothing else in it.
+pub proof fn a_block_has_exactly_its_machines(wall: Wall, number: Size, id: MachineId) {
+  require id < wall.machines.size
+  claim (wall.section_at(wall.positions[id]) == :block(number))
+    == belongs_in(:block(number), wall.machines[id], wall.explanations)
+  claim every group, section in wall.sections {
+    if section == :block(number) {
+      wall.groups(:section).span(group).has(wall.positions[id])
+        == belongs_in(section, wall.machines[id], wall.explanations)
+    }
+  }
 }
 
 fn Wall.section_name(self, snapshot: Fleet, section: Section) -> Text {
