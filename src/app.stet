@@ -2,7 +2,7 @@
 import ./fleet { AttributeId, Fleet, Machine, MachineId }
 import ./flight { Flight }
 import ./health { Tally }
-import ./inquiry { Inquiry }
+import ./inquiry { Inquiry, are_counted_in_turn }
 import ./mosaic { Positive }
 import ./page { Move, Page }
 import ./partition { Span }
@@ -23,6 +23,10 @@ pub type App {
   // The wall has the whole fleet, and the selected machine is on it.
   claim @wall.order.size == @snapshot.machines.size and @wall.machines == @snapshot.machines
   claim @selected < @wall.order.size
+  // The wall's blocks are those of the chosen suspects, and the ranking is of what they leave over.
+  claim @wall.explanations == @inquiry.chosen.map(each => each.condition)
+  claim @inquiry.is_about(@snapshot.value)
+  claim are_counted_in_turn(@inquiry.chosen, @snapshot.machines)
 
 pub type Dialog = help | grouping(highlighted: AttributeId)
 
@@ -97,29 +101,45 @@ pub fn App.zoom_out(edit self) {
 
 pub fn App.group_by(edit self, attribute: AttributeId) {
   claim @selected == old @selected
+  claim @inquiry == old @inquiry
 
-  @flight = Flight.new(@wall, @level)
-  @grouping = attribute
-  @wall = Frozen.of(Wall.arrange(@snapshot.value, attribute, @inquiry.explanations()))
-  @level = :section
+  @rearrange(@inquiry, attribute)
 }
 
 // Accepts the suspect at this place in the ranking, if there is one. The wall goes back to
 // buildings, because with a tile for each rack the new block could be many pages away.
 pub fn App.explain(edit self, place: Size) {
   claim @selected == old @selected
+  claim if (old @inquiry).suspects.get(place) is some(suspect) {
+    @inquiry.chosen == (old @inquiry).chosen + [suspect]
+  } else {
+    @inquiry == old @inquiry
+  }
 
   chosen = @inquiry.suspects.get(place) else return
-  @inquiry = Inquiry.new(@snapshot.value, @inquiry.chosen + [chosen])
-  @group_by(fleet.building)
+  @rearrange(Inquiry.new(@snapshot.value, @inquiry.chosen + [chosen]), fleet.building)
 }
 
 pub fn App.undo_explanation(edit self) {
   claim @selected == old @selected
+  claim @inquiry.chosen == (old @inquiry).chosen[..max((old @inquiry).chosen.size - 1, 0)]
 
   if @inquiry.chosen.is_empty() { return }
-  @inquiry = Inquiry.new(@snapshot.value, copy @inquiry.chosen[..@inquiry.chosen.size - 1])
-  @group_by(@grouping)
+  earlier = copy @inquiry.chosen[..@inquiry.chosen.size - 1]
+  @rearrange(Inquiry.new(@snapshot.value, earlier), @grouping)
+}
+
+// Changes the inquiry and the wall together, so that they always agree.
+fn App.rearrange(edit self, take inquiry: Inquiry, grouping: AttributeId) {
+  proved require inquiry.is_about(@snapshot.value)
+  proved require are_counted_in_turn(inquiry.chosen, @snapshot.machines)
+  claim @selected == old @selected and @inquiry == old inquiry
+
+  @flight = Flight.new(@wall, @level)
+  @grouping = grouping
+  @wall = Frozen.of(Wall.arrange(@snapshot.value, grouping, inquiry.explanations()))
+  @inquiry = inquiry
+  @level = :section
 }
 
 fn App.has_several_tiles(self) -> Bool { @wall.siblings_at(@level, @position()).size() > 1 }

@@ -22,11 +22,15 @@ pub data Machine { name: Text, health: Health, features: List<FeatureId> }
 pub data Fleet { attributes: List<Text>, features: List<Feature>, machines: List<Machine> }
   where machines.size > 0
 
+pub spec fn is_tally(counted: Tally, machines: [Machine]) -> Bool {
+  counted.healthy == machines.count(machine => machine.health == :healthy)
+    and counted.sick == machines.count(machine => machine.health == :sick)
+    and counted.silent == machines.count(machine => machine.health == :silent)
+}
+
 pub fn tally(machines: [Machine]) -> Tally {
   // Each kind of machine is counted by itself, and each machine once.
-  claim result.healthy == machines.count(machine => machine.health == :healthy)
-  claim result.sick == machines.count(machine => machine.health == :sick)
-  claim result.silent == machines.count(machine => machine.health == :silent)
+  claim is_tally(result, machines)
   claim result.healthy + result.sick + result.silent == machines.size
 
   var counted = Tally {}

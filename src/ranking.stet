@@ -28,6 +28,8 @@ type Candidate { condition: Condition, weight: F64 }
 
 // Returns the best suspects among these machines of the fleet, with the strongest first.
 pub fn rank(snapshot: Fleet, machines: [Machine]) -> List<Suspect> {
+  claim every each in result { each.is_counted_among(machines) }
+
   search = Search.new(snapshot, machines)
   var candidates = search.singles() + search.pairs()
   candidates.sort_by(candidate => -candidate.weight)

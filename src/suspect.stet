@@ -29,6 +29,14 @@ spec fn count_matching(machines: [Machine], condition: Condition, health: Health
   machines.count(machine => condition.matches(machine) and machine.health == health)
 }
 
+// Says that a suspect's counts are those of exactly these machines.
+pub spec fn Suspect.is_counted_among(self, machines: [Machine]) -> Bool {
+  fleet.is_tally(@among, machines)
+    and @matching.sick == count_matching(machines, @condition, :sick)
+    and @matching.healthy == count_matching(machines, @condition, :healthy)
+    and @matching.silent == count_matching(machines, @condition, :silent)
+}
+
 // Returns none unless the machines that meet the condition are sick more often than the others.
 pub fn assess(condition: Condition, machines: [Machine]) -> Suspect? {
   claim (result is not none)
@@ -36,11 +44,7 @@ pub fn assess(condition: Condition, machines: [Machine]) -> Suspect? {
       > count_matching(machines, condition, :healthy)
         * machines.count(each => each.health == :sick))
   claim if result is some(suspect) {
-    suspect.condition == condition
-      and suspect.among == fleet.tally(machines)
-      and suspect.matching.sick == count_matching(machines, condition, :sick)
-      and suspect.matching.healthy == count_matching(machines, condition, :healthy)
-      and suspect.matching.silent == count_matching(machines, condition, :silent)
+    suspect.condition == condition and suspect.is_counted_among(machines)
   }
 
   // What every machine has explains nothing.
