@@ -63,7 +63,7 @@ pub spec fn is_tally_of(counted: Tally, machines: [Machine], ids: [MachineId]) -
     and counted.silent == ids.count(id => has_health(machines, id, :silent))
 }
 
-pub spec fn has_health(machines: [Machine], id: MachineId, health: Health) -> Bool {
+spec fn has_health(machines: [Machine], id: MachineId, health: Health) -> Bool {
   id < machines.size and machines[id].health == health
 }
 
@@ -93,35 +93,22 @@ pub fn Wall.arrange(
     Partition.of_runs(order.map(id => (section_of[id], place_at(level, snapshot, id))))
   })
 
-  sections = List.filled_by(levels[0].group_count(), group => homes[order[levels[0].cuts[group]]])
+  cuts = levels[0].cuts
+  sections = List.filled_by(cuts.size - 1, group => homes[order[cuts[group]]])
 
-  // The sections rise along the line, so none of them comes up twice.
-  spec cuts = levels[0].cuts
-  prove every group in 1..sections.size {
-    section_of[order[cuts[group] - 1]] < section_of[order[cuts[group]]]
-  }
-
-  prove every later in 0..sections.size {
-    every earlier in 0..later {
-      section_of[order[cuts[earlier]]] < section_of[order[cuts[later]]]
-    }
-  }
-
+  // The sections' numbers rise at each cut, so no section comes up twice.
   prove every later in 0..sections.size {
     every earlier in 0..later { sections[earlier] != sections[later] }
-  }
-
-  prove every group in 0..sections.size {
-    every position in cuts[group]..cuts[group + 1] {
-      section_of[order[position]] == section_of[order[cuts[group]]]
+  } by {
+    prove every group in 1..sections.size {
+      section_of[order[cuts[group] - 1]] < section_of[order[cuts[group]]]
     }
   }
 
+  // Between two cuts the number stays the same, and so does the section.
   prove every group, section in sections {
     every position in cuts[group]..cuts[group + 1] { homes[order[position]] == section }
   }
-
-  prove every id, home in homes { belongs_in(home, snapshot.machines[id], explanations) }
 
   Wall {
     machines: proof_only(snapshot.machines),
@@ -219,7 +206,6 @@ fn running_tallies(machines: [Machine], order: [MachineId]) -> List<Tally> {
   var tallies: List<Tally> = [Tally {}], so_far = Tally {}
   for position, id in order {
     invariant is_tally_of(so_far, machines, order[..position])
-    invariant are_running_tallies(tallies, machines, order[..position])
 
     so_far.add(machines[id].health)
     tallies.push(so_far)
