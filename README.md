@@ -39,9 +39,17 @@ A suspect's machines have to be sick more often than the rest, by more than luck
 ## What's proved
 - Every machine has exactly one place in every arrangement. A place is in exactly one group at each zoom, and a tile's machine is in exactly one of its dots.
 - Zooming, regrouping, explaining and undoing don't change which machine is selected. Its tile is on the page that's worked out for the screen, and fits in the wall's area, even if that's one cell.
-- A greater share of the sick machines than of the healthy ones have each listed suspect, and its three counts are exact. This is checked on every ranking, by a proved recount that drops any suspect that fails it.
-- A machine is assigned to the first chosen explanation that it meets, and to the leftovers only if it meets none.
-- A dot gets a sick shade just when its count has a sick machine, and the healthy shade just when it has no sick or silent one.
+- Choosing a suspect adds just that one to the explanations, and undoing removes just the last. An explanation's block is one group of the wall, with exactly the machines that have it and no earlier one. The other groups have only machines that have none.
+- After every change, the ranking is the search's answer for exactly those leftovers. What the search finds is only tested.
+- A greater share of the sick leftovers than of the healthy ones have each listed suspect. This is checked on every ranking, by a proved recount that drops any suspect that fails it.
+- The sick, healthy and silent counts are exact for every tile, dot, suspect and explanation, and for the leftovers. Printing them is only tested, and so are the counts in a machine's details.
+- Every machine of a page's tiles is in a dot. A dot's counts give a sick shade just when it has a sick machine, and the healthy shade just when it has no sick or silent one.
+- In color, each half of a cell is red, blue or gray just when its shade is sick, silent or healthy, going by the standard 256-color palette. With marks, a cell with a sick half gets a sick mark, and one with a silent half never gets the healthy mark. Painting each dot into its cells is only tested, and so is the ◆ that covers one of them.
+
+The proofs begin from the fleet as it was read, and cover the calls that don't panic. Indexes and arithmetic that the compiler couldn't prove safe are checked at run time.
 
 ## What's only tested
-Reading snapshots. The search for suspects, their order, and the test against luck. That the wall's groups hold the right machines, and the counts for its tiles and dots. Drawing, the animation and the keys. Indexes and arithmetic that the compiler couldn't prove safe are checked at run time.
+- Reading snapshots, the order of the groups, and that each building, row and rack has the right machines.
+- Which suspects are listed, and in what order. The whole list is compared with a plain search, on generated fleets and their leftovers. Random sickness seldom gets a suspect.
+- The screen. On generated fleets, every pixel of the wall at rest is compared with its machines, in color and in marks, and every count is recounted.
+- The animation, the keys, and the choice between color and marks.
