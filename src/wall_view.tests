@@ -23,6 +23,16 @@ test "a tile is its name above its machines" {
   expect drawn(snapshot, wall, :section, 0, (16, 2)).lines() == ["b0      b1", "◆·##??  #######"]
 }
 
+test "with no colors, selecting a rack's only sick or silent machine doesn't hide it" {
+  others = List.filled(6, server(:healthy, 0))
+  racks = Health.all.map(kind => {
+    snapshot = fleet_of([server(kind, 0)] + others)
+    drawn(snapshot, Wall.arrange(snapshot, fleet.building), :section, 0, (8, 2))
+  })
+
+  expect Set.of(racks).size == 3
+}
+
 test "on a screen of any size, the selected machine is marked and no sick one is hidden" (
   first: Server,
   others: List<Server>,
