@@ -78,17 +78,26 @@ pub fn swatch(shown: Shade, ink: Ink) -> Run {
   Run { text, style }
 }
 
-// Draws a diamond on the cell in the middle of `area`, without hiding that cell's color.
+// Draws a diamond on the cell in the middle of `area`, which has to be filled already.
 pub fn Picture.draw_marker(self, edit frame: Frame, area: Rect, ink: Ink) {
   column = area.x + (area.width - 1) / 2
   row = (area.y + (area.height - 1) / 2) / 2
-  under = worse_of(@halves(column, row))
-  style = match ink {
-    :colors => Style { color: :numbered(231), background: color_of(under), bold: true }
-    :marks => Style { ..marked_cell(under).1, reverse: true }
+  under = worse_of(@halves(column, row)) else panic("the selected machine's dot is painted")
+  (glyph, style) = marker_cell(under, ink)
+  frame.put(column, row, glyph, style)
+}
+
+fn marker_cell(under: Shade, ink: Ink) -> (Str, Style) {
+  // The cell still looks as sick, silent or healthy as it did without the diamond.
+  claim match ink {
+    :colors => looks.of_upper_half(result.0, result.1) == under.health
+    :marks => looks.of_mark(result.0) == under.health
   }
 
-  frame.put(column, row, "◆", style)
+  match ink {
+    :colors => ("◆", Style { color: :numbered(231), background: color_of(under), bold: true })
+    :marks => ("◆", Style { ..shade.text_style(under.health), reverse: true })
+  }
 }
 
 test "a cell shows both of its pixels in color, and the worse one as a mark" {

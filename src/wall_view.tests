@@ -91,13 +91,12 @@ fn expect_true_picture(
   worst = worst_health(snapshot, wall, shown, ink)
   for row, cells in screens.cells(frame) {
     for x, cell in cells {
-      is_marker = cell.text == "◆"
+      is_marker = looks.is_diamond(cell.text)
       if ink == :marks {
         expected = worst.get((x, row))
+        expect looks.of_mark(cell.text) == expected
         if is_marker {
           expect cell.style.reverse and (cell.style.color == :red) == (expected == :sick)
-        } else {
-          expect looks.of_mark(cell.text) == expected
         }
       } else {
         halves = [worst.get((x, 2 * row)), worst.get((x, 2 * row + 1))]
