@@ -25,6 +25,6 @@
 - A block has all of its suspect's unexplained machines, including healthy and silent ones.
 - Tiles on a page are the same size, however many machines they hold.
 - Rule 6 is about the wall at rest. For 0.6 s after it's rearranged, the red specks are on their way to their places.
-- The ◆ covers one cell of the wall, and takes the color of the worst machine there. With no colors at all, that cell's mark is hidden until the selection moves.
+- The selection's diamond covers one cell of the wall, and shows the health of the worst machine there.
 - A suspect that only overlaps stronger ones is still listed if it has at least nine tenths of the best one's G statistic.
 - At most nine suspects are listed. A very small fleet may have none, since luck could explain any pattern in it.

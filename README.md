@@ -16,7 +16,7 @@ A zoomable wall of a hundred thousand servers, in the terminal. It ranks the att
 | `[`, `]` | Scroll the suspects |
 | `?`, `q` | Help, quit |
 
-Red is sick, gray is healthy, and blue is *silent*, which means that the machine didn't report. A dot may stand for many machines. It's red if any of them is sick, and brighter if more are. With fewer than 256 colors, or with NO_COLOR, the dots are marks such as `#`, `·` and `?`.
+Red is sick, gray is healthy, and blue is *silent*, which means that the machine didn't report. A dot may stand for many machines. It's red if any of them is sick, and brighter if more are. With fewer than 256 colors, or with NO_COLOR, the dots are marks such as `#`, `·` and `?`, and the selection is `◆` on a sick cell, `◈` on a silent one and `◇` on a healthy one.
 
 ## A snapshot
 
@@ -44,7 +44,7 @@ A suspect's machines have to be sick more often than the rest, by more than luck
 - A greater share of the sick leftovers than of the healthy ones have each listed suspect. This is checked on every ranking, by a proved recount that drops any suspect that fails it.
 - The sick, healthy and silent counts are exact for every tile, dot, suspect and explanation, and for the leftovers. Printing them is only tested, and so are the counts in a machine's details.
 - Every machine of a page's tiles is in a dot. A dot's counts give a sick shade just when it has a sick machine, and the healthy shade just when it has no sick or silent one.
-- In color, each half of a cell is red, blue or gray just when its shade is sick, silent or healthy, going by the standard 256-color palette. With marks, a cell with a sick half gets a sick mark, and one with a silent half never gets the healthy mark. Painting each dot into its cells is only tested, and so is the ◆ that covers one of them.
+- In color, each half of a cell is red, blue or gray just when its shade is sick, silent or healthy, going by the standard 256-color palette. With marks, a cell with a sick half gets a sick mark, and one with a silent half never gets the healthy mark. The selection's diamond shows the health of the shade that it covers. Painting each dot and the diamond into the right cells is only tested.
 
 The proofs begin from the fleet as it was read, and cover the calls that don't panic. Indexes and arithmetic that the compiler couldn't prove safe are checked at run time.
 

@@ -45,7 +45,7 @@ fn help(edit app: App, ink: Ink) {
       ui.styled_text(swatches + [Run { text: " ".repeat(7 - shades.size) + legend(kind) }])
     }
 
-    ui.label("◆      the selected machine")
+    ui.label(selection_legend(ink))
     closing_keys(edit app)
   })
 }
@@ -54,6 +54,11 @@ table legend(health: Health) -> Str {
   :sick    => "some of the dot's machines are sick, from a few to most"
   :silent  => "none is known to be sick, but some or most didn't report"
   :healthy => "all of them are healthy"
+}
+
+table selection_legend(ink: Ink) -> Str {
+  :colors => "◆      the selected machine"
+  :marks  => "◆◈◇    the selected machine, on a sick, silent or healthy cell"
 }
 
 fn closing_keys(edit app: App) {

@@ -26,9 +26,9 @@ pub fn of_lower_half(glyph: Str, style: Style) -> Health? {
 // A mark has to speak for itself, since the terminal may have no colors at all.
 pub table of_mark(glyph: Str) -> Health? {
   ":" or "+" or "x" or "X" or "#" or "◆" => :sick
-  "?" or "◈" => :silent
-  "·" or "◇" => :healthy
-  else => none
+  "?" or "◈"                             => :silent
+  "·" or "◇"                             => :healthy
+  else                                   => none
 }
 
 pub fn is_diamond(glyph: Str) -> Bool { glyph is "◆" | "◈" | "◇" }

@@ -94,10 +94,12 @@ fn marker_cell(under: Shade, ink: Ink) -> (Str, Style) {
     :marks => looks.of_mark(result.0) == under.health
   }
 
-  match ink {
-    :colors => ("◆", Style { color: :numbered(231), background: color_of(under), bold: true })
-    :marks => ("◆", Style { ..shade.text_style(under.health), reverse: true })
+  style = match ink {
+    :colors => Style { color: :numbered(231), background: color_of(under), bold: true }
+    :marks => Style { ..shade.text_style(under.health), reverse: true }
   }
+
+  (shade.diamond(under.health, ink), style)
 }
 
 test "a cell shows both of its pixels in color, and the worse one as a mark" {

@@ -1,5 +1,6 @@
 // Reads the screen, for the other modules' tests.
 import extra/tui { Frame, Run }
+import ./looks
 
 // Returns each row's cells. The frame can't have wide characters.
 pub fn cells(frame: Frame) -> List<List<Run>> {
@@ -8,4 +9,8 @@ pub fn cells(frame: Frame) -> List<List<Run>> {
     row.grow_to(frame.columns, Run { text: " " })
     row
   })
+}
+
+pub fn count_diamonds(screen: Str) -> Size {
+  screen.char_list().count(char => looks.is_diamond("{char}"))
 }

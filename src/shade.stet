@@ -46,6 +46,13 @@ pub fn Shade.of_one(health: Health) -> Shade {
 // Whether dots are drawn in color, two to a cell, or as marks.
 pub type Ink = colors | marks
 
+// Returns the glyph for the selection. With marks there may be no color to show its health.
+pub table diamond(health: Health, ink: Ink) -> Str {
+  :healthy | :marks => "◇"
+  :silent  | :marks => "◈"
+  _        | _      => "◆"
+}
+
 // Returns a style for text about machines with this health.
 pub fn text_style(health: Health) -> Style {
   Style { color: text_color(health), bold: health == :sick }

@@ -38,7 +38,7 @@ pub fn show(edit app: App, ink: Ink) {
     })
 
     path_line(app)
-    machine_line(app)
+    machine_line(app, ink)
     ui.label(keys.reminder, style: dim)
     handle_keys(edit app, page)
   })
@@ -130,10 +130,10 @@ fn details(app: App) {
   })
 }
 
-fn machine_line(app: App) {
+fn machine_line(app: App, ink: Ink) {
   machine = app.machine()
   line([
-    Run { text: "◆ {machine.name} ", style: bold },
+    Run { text: "{shade.diamond(machine.health, ink)} {machine.name} ", style: bold },
     Run { text: machine.health.name, style: shade.text_style(machine.health) },
     Run { text: if machine.health == :silent { " (didn't report)" } else { "" } },
     Run { text: " in {app.snapshot.full_name(machine.features[fleet.rack])}" },

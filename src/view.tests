@@ -3,6 +3,7 @@ import ./demo
 import ./fleet { Machine }
 import ./partition { Span }
 import ./samples { Cluster, Server, fleet_of, fleet_of_clusters, plain_tally }
+import ./screens
 import ./snapshot
 import ./suspect { Condition }
 
@@ -201,6 +202,14 @@ table Step     | keys: Str | keeps_selection: Bool {
   next_sick    | "n"       | false
 }
 
+fn diamond_for(machine: Machine) -> Str {
+  match machine.health {
+    :sick => "◆"
+    :silent => "◈"
+    :healthy => "◇"
+  }
+}
+
 type Columns = Int where 20 <= it <= 90
 type Rows = Int where 5 <= it <= 30
 
@@ -222,8 +231,8 @@ test "whatever is pressed or resized, the selection is in view and the counts ad
     if step.keeps_selection { expect state.selected == before }
 
     // One diamond is beside the machine's name, and the other is on the wall.
-    expect screen.contains("◆ {state.machine().name} ")
-    expect screen.count("◆") == if state.level == :details { 1 } else { 2 }
+    expect screen.contains("{diamond_for(state.machine())} {state.machine().name} ")
+    expect screens.count_diamonds(screen) == if state.level == :details { 1 } else { 2 }
 
     // Each block has the machines that its suspect was ranked on, and the rest are the leftovers.
     var rest = fleet.tally(state.snapshot.machines)
@@ -351,7 +360,8 @@ fn expect_true_counts(clusters: [Cluster], presses: [Str]) {
       :silent => "silent (didn't report)"
     }
 
-    expect lines[lines.size - 2].starts_with("◆ {state.machine().name} {health} in ")
+    machine = state.machine()
+    expect lines[lines.size - 2].starts_with("{diamond_for(machine)} {machine.name} {health} in ")
     if state.level == :details {
       expect_true_details(state, lines)
     } else {

@@ -20,7 +20,7 @@ fn server(health: Health, building: samples.Few) -> Server {
 test "a tile is its name above its machines" {
   snapshot = fleet_of([server(:healthy, 0), server(:sick, 0), server(:silent, 0), server(:sick, 1)])
   wall = Wall.arrange(snapshot, fleet.building)
-  expect drawn(snapshot, wall, :section, 0, (16, 2)).lines() == ["b0      b1", "◆·##??  #######"]
+  expect drawn(snapshot, wall, :section, 0, (16, 2)).lines() == ["b0      b1", "◇·##??  #######"]
 }
 
 test "with no colors, selecting a rack's only sick or silent machine doesn't hide it" {
@@ -45,7 +45,7 @@ test "on a screen of any size, the selected machine is marked and no sick one is
   snapshot = fleet_of([first] + others)
   wall = Wall.arrange(snapshot, grouping)
   selected = Int(choice) % snapshot.machines.size
-  expect drawn(snapshot, wall, level, selected, (width, height)).count("◆") == 1
+  expect screens.count_diamonds(drawn(snapshot, wall, level, selected, (width, height))) == 1
 
   shown = Page.around(snapshot, wall, level, selected, width, height)
   var picture = Picture.new(width, height), frame = Frame.new((width, height))
