@@ -151,6 +151,15 @@ test "one sick or silent machine among hundreds shows, in either half of any cel
   }
 }
 
+test "a fleet that's all sick doesn't look healthy while its specks are flying" {
+  snapshot = fleet_of([server(:sick, 0), server(:sick, 1), server(:sick, 2)])
+  (before, after) = (Wall.arrange(snapshot, fleet.building), Wall.arrange(snapshot, 3))
+  var frame = Frame.new((16, 8))
+  shown = Page.around(snapshot, after, :section, 0, 16, 8)
+  draw(edit frame, snapshot, after, shown, 0, :marks, Flight.new(Frozen.of(before), :section))
+  expect not frame.text().contains("·")
+}
+
 test "a name with control or wide characters stays inside its tile" {
   name = each("a\tb\tc", "a\nb", "\x1b[2Jx", "東京".repeat(20), "e\u{301}\u{200b}")
   snapshot = reader.parse("machine,health,building,row,rack\nm,sick,\"{name}\",r,k\nn,ok,😀z,r,k")
