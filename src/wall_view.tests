@@ -77,6 +77,12 @@ fn worst_health(snapshot: Fleet, wall: Wall, shown: Page, ink: Ink) -> Map<(Int,
   worst
 }
 
+// Returns the health that the two halves of a cell look as if they have.
+fn seen_in(cell: tui.Run, ink: Ink) -> [Health?; 2] {
+  if ink == :marks { return [looks.of_mark(cell.text), looks.of_mark(cell.text)] }
+  [looks.of_upper_half(cell.text, cell.style), looks.of_lower_half(cell.text, cell.style)]
+}
+
 fn expect_true_picture(
   snapshot: Fleet,
   wall: Wall,
@@ -100,10 +106,7 @@ fn expect_true_picture(
         }
       } else {
         halves = [worst.get((x, 2 * row)), worst.get((x, 2 * row + 1))]
-        seen = [
-          looks.of_upper_half(cell.text, cell.style),
-          looks.of_lower_half(cell.text, cell.style),
-        ]
+        seen = seen_in(cell, ink)
         if is_marker {
           expect seen[0] == [Health.sick, :silent, :healthy].first_where(kind => halves.has(kind))
         } else {
@@ -116,6 +119,15 @@ fn expect_true_picture(
 
 type Neighbors = Int where 0 <= it <= 60
 
+// Gives each of the others some healthy neighbors, so that dots are shared.
+fn crowded_fleet(first: Server, others: [(Server, Neighbors)]) -> Fleet {
+  crowd = others.first_items(8).flat_map(((one, neighbors)) => {
+    [one] + List.filled(neighbors, Server { ..one, health: :healthy })
+  })
+
+  fleet_of([first] + crowd)
+}
+
 test "every pixel looks like the worst of its machines, in color and in marks" (
   first: Server,
   others: List<(Server, Neighbors)>,
@@ -126,11 +138,7 @@ test "every pixel looks like the worst of its machines, in color and in marks" (
   height: Side,
 ) {
   set_time_limit(120s)
-  crowd = others.first_items(8).flat_map(((one, neighbors)) => {
-    [one] + List.filled(neighbors, Server { ..one, health: :healthy })
-  })
-
-  snapshot = fleet_of([first] + crowd)
+  snapshot = crowded_fleet(first, others)
   wall = Wall.arrange(snapshot, grouping)
   selected = Int(choice) % snapshot.machines.size
   for ink in Ink.all {
@@ -158,6 +166,61 @@ test "a fleet that's all sick doesn't look healthy while its specks are flying" 
   shown = Page.around(snapshot, after, :section, 0, 16, 8)
   draw(edit frame, snapshot, after, shown, 0, :marks, Flight.new(Frozen.of(before), :section))
   expect not frame.text().contains("·")
+}
+
+// A red speck may be passing over any pixel, and a sick dot's place may still be empty.
+fn expect_true_in_flight(frame: Frame, worst: Map<(Int, Int), Health>, ink: Ink) {
+  for row, cells in screens.cells(frame) {
+    for x, cell in cells {
+      halves = [worst.get((x, 2 * row)), worst.get((x, 2 * row + 1))]
+      is_one_shade = ink == :marks or looks.is_diamond(cell.text)
+      for half, seen in seen_in(cell, ink) {
+        if seen == :sick { continue }
+        if is_one_shade {
+          expect if seen is none {
+            halves.all(each => each is none | some(:sick))
+          } else {
+            halves.has(seen)
+          }
+        } else {
+          expect seen == if halves[half] == :sick { none } else { halves[half] }
+        }
+      }
+    }
+  }
+}
+
+test "in flight, only the healthy look healthy, and the selected machine never looks better" (
+  first: Server,
+  others: List<(Server, Neighbors)>,
+  groupings: (Grouping, Grouping),
+  level_before: Level,
+  choice: u16,
+  width: Side,
+  height: Side,
+) {
+  set_time_limit(120s)
+  snapshot = crowded_fleet(first, others)
+  (before, wall) = (Wall.arrange(snapshot, groupings.0), Wall.arrange(snapshot, groupings.1))
+  selected = Int(choice) % snapshot.machines.size
+  shown = Page.around(snapshot, wall, :section, selected, width, height)
+  worst = worst_health(snapshot, wall, shown, :colors)
+  health = snapshot.machines[wall.order[selected]].health
+  var flight: Flight? = Flight.new(Frozen.of(before), level_before)
+  while flight is some(current) {
+    for ink in Ink.all {
+      var frame = Frame.new((width, height))
+      draw(edit frame, snapshot, wall, shown, selected, ink, current)
+      expect_true_in_flight(frame, worst, ink)
+
+      [marker] = screens.cells(frame)
+          .flat_map(row => row.filter(cell => looks.is_diamond(cell.text)))
+        else panic("there's one diamond")
+      expect seen_in(marker, ink)[0] is some(seen) and Int(seen) <= Int(health)
+    }
+
+    flight = current.next()?.next()?.next()
+  }
 }
 
 test "a name with control or wide characters stays inside its tile" {
