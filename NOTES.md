@@ -24,7 +24,7 @@
 - Rearranging zooms all the way out. Choosing a suspect also goes back to grouping by building, so that the new block is near the selection.
 - A block has all of its suspect's unexplained machines, including healthy and silent ones.
 - Tiles on a page are the same size, however many machines they hold.
-- Rule 6 is about the wall at rest. For 0.6 s after it's rearranged, the red specks are on their way to their places.
+- For 0.6 s after the wall is rearranged, the red specks are on their way, and their places are empty. The selected machine's dot doesn't fly.
 - The selection's diamond covers one cell of the wall, and shows the health of the worst machine there.
 - A suspect that only overlaps stronger ones is still listed if it has at least nine tenths of the best one's G statistic.
 - At most nine suspects are listed. A very small fleet may have none, since luck could explain any pattern in it.

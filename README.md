@@ -51,5 +51,5 @@ The proofs begin from the fleet as it was read, and cover the calls that don't p
 ## What's only tested
 - Reading snapshots, the order of the groups, and that each building, row and rack has the right machines.
 - Which suspects are listed, and in what order. The whole list is compared with a plain search, on generated fleets and their leftovers. Random sickness seldom gets a suspect.
-- The screen. On generated fleets, every pixel of the wall at rest is compared with its machines, in color and in marks, and every count is recounted.
+- The screen. On generated fleets, every pixel of the wall at rest is compared with its machines, in color and in marks, and every count is recounted. While the specks fly, only healthy machines look healthy.
 - The animation, the keys, and the choice between color and marks.

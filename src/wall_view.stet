@@ -105,8 +105,8 @@ fn dots_on(wall: Wall, page: Page) -> List<Dot> {
   found
 }
 
-// Each red dot comes from where its first sick machine was. If that wasn't on the screen, it's in
-// its place from the start.
+// Each red dot comes from where its first sick machine was, and its place is empty until it lands.
+// It's there from the start if that machine wasn't on the screen, or if it's under the diamond.
 fn paint_in_flight(
   edit picture: Picture,
   snapshot: Fleet,
@@ -117,7 +117,7 @@ fn paint_in_flight(
 ) {
   dots = dots_on(wall, page)
   for dot in dots {
-    picture.fill(dot.rect, Shade.of(Tally { ..dot.tally, sick: 0 }))
+    if dot.tally.sick == 0 or dot.span.has(selected) { picture.fill(dot.rect, Shade.of(dot.tally)) }
   }
 
   before = flight.wall_before.value
@@ -126,6 +126,7 @@ fn paint_in_flight(
     snapshot, before, flight.level_before, was_selected, page.grid.width, page.grid.height,
   )
   for dot in dots {
+    if dot.span.has(selected) { continue }
     ids = wall.order[dot.span.start..dot.span.end]
     sick = ids.first_where(id => snapshot.machines[id].health == :sick) else continue
     from = dot_at(page_before, before.positions[sick]) else dot.rect
