@@ -170,6 +170,10 @@ test "the suspects scroll on a short screen" {
   expect screen_after("1]]]]]", (80, 12)).contains("Leftovers")
 }
 
+test "the next ranking is shown from its top, though the last one was scrolled" {
+  expect screen_after("1]]]]]1", (80, 12)).contains(" 1 feed=east-7")
+}
+
 test "the panel says why it has no suspects" (health: Health) {
   server = Server { health, building: 0, row: 0, rack: 0, feed: 0, version: 0 }
   var state = App.new(fleet_of([server])), session = ui.Session.new((80, 24))
