@@ -412,3 +412,31 @@ test "silent machines are no healthy ones to compare with" {
   var session = ui.Session.new((80, 24))
   expect render(edit session, edit state).contains("There's no healthy machine")
 }
+
+test "when the ranking changes, the screen is as if nothing had been scrolled" (
+  steps: List<Step>,
+  rows: Rows,
+) {
+  set_time_limit(120s)
+  var state = App.new(fleet_of_clusters([
+    cluster(0, 0, (25, 0, 1)),
+    cluster(0, 1, (0, 25, 1)),
+    cluster(0, 1, (0, 25, 1)),
+    cluster(1, 1, (15, 5, 1)),
+    cluster(2, 2, (8, 12, 1)),
+  ]))
+
+  var session = ui.Session.new((80, rows))
+  _ = render(edit session, edit state)
+
+  // Whatever the steps are, it ends by choosing a suspect and undoing that.
+  for step in steps.first_items(20) + [:explain, :undo] {
+    before = state.inquiry
+    session.send_keys("]]" + step.keys)
+    screen = render(edit session, edit state)
+    if state.inquiry != before {
+      var fresh = ui.Session.new((80, rows))
+      expect screen == render(edit fresh, edit state)
+    }
+  }
+}
