@@ -25,6 +25,8 @@ pub fn show(snapshot: Fleet, inquiry: Inquiry) {
     column_titles()
   }
 
+  // Each ranking is shown from its top, since that's where its best suspect is.
+  if ui.has_changed("chosen", "{inquiry.chosen.size}") { ui.scroll_to(scroll_name, 0) }
   ui.scroll(scroll_name, () => {
     for at, each in inquiry.suspects { entry(snapshot, "{at + 1}", each) }
     if not inquiry.chosen.is_empty() { explained(snapshot, inquiry) }

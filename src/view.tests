@@ -171,7 +171,7 @@ test "the suspects scroll on a short screen" {
 }
 
 test "the next ranking is shown from its top, though the last one was scrolled" {
-  expect screen_after("1]]]]]1", (80, 12)).contains(" 1 feed=east-7")
+  expect screen_after("1]]]]]1", (80, 12)).contains(" 1 rack=east/r02/k04")
 }
 
 test "the panel says why it has no suspects" (health: Health) {
