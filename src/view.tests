@@ -174,6 +174,19 @@ test "the next ranking is shown from its top, though the last one was scrolled" 
   expect screen_after("1]]]]]1", (80, 12)).contains(" 1 rack=east/r02/k04")
 }
 
+test "on 80 columns, a long path keeps its counts" {
+  path = screen_after("1{home}++++", (80, 24)).lines()[21]
+  expect path.ends_with("  1 sick  0 healthy  0 silent")
+}
+
+test "on 80 columns, the title has the whole page number" {
+  set_time_limit(120s)
+  var state = App.new(snapshot.parse(demo.snapshot())), session = ui.Session.new((80, 24))
+  _ = render(edit session, edit state)
+  session.send_keys("1gjj\r{end}")
+  expect render(edit session, edit state).lines()[0].contains("page 126 of 126")
+}
+
 test "the panel says why it has no suspects" (health: Health) {
   server = Server { health, building: 0, row: 0, rack: 0, feed: 0, version: 0 }
   var state = App.new(fleet_of([server])), session = ui.Session.new((80, 24))
