@@ -1,4 +1,5 @@
 // A Session runs the view with no terminal.
+import csv
 import ./demo
 import ./fleet { Machine }
 import ./partition { Span }
@@ -451,5 +452,48 @@ test "when the ranking changes, the screen is as if nothing had been scrolled" (
       var fresh = ui.Session.new((80, rows))
       expect screen == render(edit fresh, edit state)
     }
+  }
+}
+
+type Wide = Int where 80 <= it <= 100
+type NameLength = Int where 0 <= it <= 90
+
+// Every name in it, including the last column's, has `filler` in front. Each machine has its own
+// value in that column, so that there are several pages.
+fn app_with_names(filler: Str, servers: [Server]) -> App {
+  var writer = csv.Writer.for_programs(',')
+  writer.write_row(["machine", "health", "building", "row", "rack", "{filler}serial"])
+  for at, server in servers {
+    names = [at, server.building, server.row, server.rack].map(number => "{filler}{number}")
+    writer.write_row([names[0], server.health.name, names[1], names[2], names[3], names[0]])
+  }
+
+  App.new(snapshot.parse(writer.take_text()))
+}
+
+test "whatever the names are, 80 columns have room for the counts, the page and the health" (
+  first: Server,
+  others: List<Server>,
+  filler: (Text, NameLength),
+  steps: List<Step>,
+  size: (Wide, Rows),
+) {
+  set_time_limit(120s)
+  servers = ([first] + others.first_items(10)).flat_map(server => List.filled(8, server))
+  var state = app_with_names(filler.0 + "x".repeat(filler.1), servers)
+  var session = ui.Session.new(size)
+  _ = render(edit session, edit state)
+  for pressed in steps.first_items(8).map(step => step.keys) + ["", "g{end}\r", "+++++"] {
+    session.send_keys(pressed)
+    lines = render(edit session, edit state).lines()
+    expect lines[0].contains(three_counts(state.snapshot.machines))
+    page = state.page(size.0 - inquiry_view.width, size.1 - text_rows)
+    if page.page_count() > 1 {
+      expect lines[0].contains("page {page.number()} of {page.page_count()}")
+    }
+
+    tile = machines_in(state, state.wall.span_at(state.level, state.position()))
+    expect lines[size.1 - 3].ends_with("  {three_counts(tile)}")
+    expect lines[size.1 - 2].contains(" {state.machine().health.name}")
   }
 }
