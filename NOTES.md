@@ -23,6 +23,7 @@
 - Zooming passes over a level that would show a single tile.
 - Rearranging zooms all the way out. Choosing a suspect also goes back to grouping by building, so that the new block is near the selection.
 - A block has all of its suspect's unexplained machines, including healthy and silent ones.
+- Below the wall, long names give way to the counts and the health. A path loses its outer names first.
 - Tiles on a page are the same size, however many machines they hold.
 - For 0.6 s after the wall is rearranged, the red specks are on their way, and their places are empty. The selected machine's dot doesn't fly.
 - The selection's diamond covers one cell of the wall, and shows the health of the worst machine there.

@@ -16,6 +16,9 @@ import ./fleet
 // The title is above the wall, and the path, the machine and the keys are below it.
 const text_rows = 4
 
+// On a very narrow screen, a name keeps this many columns before what follows it gets any.
+const shortest_name = 20
+
 const bold = Style { bold: true }
 const dim = Style { dim: true }
 
@@ -37,8 +40,8 @@ pub fn show(edit app: App, ink: Ink) {
       })
     })
 
-    path_line(app)
-    machine_line(app, ink)
+    path_line(app, columns)
+    machine_line(app, ink, columns)
     ui.label(keys.reminder, style: dim)
     handle_keys(edit app, page)
   })
@@ -82,8 +85,11 @@ fn line(take runs: List<Run>) { ui.styled_text(runs, wraps: false) }
 fn title_line(app: App, page: Page) {
   counted = app.wall.tally(app.wall.whole())
   title = Run { text: counted.total().with_noun("machine", "machines"), style: bold }
-  var remark = "  by {app.snapshot.attributes[app.grouping]}"
-  if page.page_count() > 1 { remark.add(", page {page.number()} of {page.page_count()}") }
+
+  // The attribute comes last, since its name may be too long for the line.
+  var remark = "  "
+  if page.page_count() > 1 { remark.add("page {page.number()} of {page.page_count()}, ") }
+  remark.add("by {app.snapshot.attributes[app.grouping]}")
   line([title] + count_runs(counted) + [Run { text: remark, style: dim }])
 }
 
@@ -94,11 +100,26 @@ fn count_runs(counted: Tally) -> List<Run> {
   })
 }
 
+// Returns how wide a name can be without pushing what follows it off the screen.
+fn room_before(following: [Run], columns: Size) -> Size {
+  max(columns - tui.row_width(following), shortest_name)
+}
+
 // Names the groups that the selected tile is in, and counts its machines.
-fn path_line(app: App) {
+fn path_line(app: App, columns: Size) {
   names = app.wall.path_to(app.snapshot.value, app.level, app.position())
-  counted = app.wall.tally(app.wall.span_at(app.level, app.position()))
-  line([Run { text: names.join(" › "), style: bold }] + count_runs(counted))
+  counts = count_runs(app.wall.tally(app.wall.span_at(app.level, app.position())))
+  line([Run { text: short_path(names, room_before(counts, columns)), style: bold }] + counts)
+}
+
+// Leaves out the outer groups first, so that the tile's own name is the last to be cut.
+fn short_path(names: [Text], room: Size) -> Text {
+  var path = names.join(" › ")
+  for first in 1..names.size {
+    if tui.display_width(path) > room { path = "… › " + names[first..].join(" › ") }
+  }
+
+  tui.truncate(path, room)
 }
 
 fn wall_area(app: App, ink: Ink) {
@@ -130,12 +151,14 @@ fn details(app: App) {
   })
 }
 
-fn machine_line(app: App, ink: Ink) {
+fn machine_line(app: App, ink: Ink, columns: Size) {
   machine = app.machine()
+  name = "{shade.diamond(machine.health, ink)} {machine.name}"
+  state = Run { text: " {machine.health.name} ", style: shade.text_style(machine.health) }
   line([
-    Run { text: "{shade.diamond(machine.health, ink)} {machine.name} ", style: bold },
-    Run { text: machine.health.name, style: shade.text_style(machine.health) },
-    Run { text: if machine.health == :silent { " (didn't report)" } else { "" } },
-    Run { text: " in {app.snapshot.full_name(machine.features[fleet.rack])}" },
+    Run { text: tui.truncate(name, room_before([state], columns)), style: bold },
+    state,
+    Run { text: if machine.health == :silent { "(didn't report) " } else { "" } },
+    Run { text: "in {app.snapshot.full_name(machine.features[fleet.rack])}" },
   ])
 }

@@ -180,6 +180,17 @@ test "on 80 columns, a long path keeps its counts" {
   expect path.ends_with("  1 sick  0 healthy  0 silent")
 }
 
+test "a path that's too long loses its outer names first" {
+  names: List<Text> = ["north", "r01", "k02", "web17"]
+  expect [25, 24, 20, 14, 8].map(room => short_path(names, room)) == [
+    "north › r01 › k02 › web17",
+    "… › r01 › k02 › web17",
+    "… › k02 › web17",
+    "… › web17",
+    "… › web…",
+  ]
+}
+
 test "on 80 columns, the title has the whole page number" {
   set_time_limit(120s)
   var state = App.new(snapshot.parse(demo.snapshot())), session = ui.Session.new((80, 24))
