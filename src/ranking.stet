@@ -134,16 +134,13 @@ fn Search.without_echoes(self, strongest_first: [Candidate]) -> List<Condition> 
   listed
 }
 
-// Returns the positions of the machines that meet the condition.
+// Returns the positions of the machines that meet the condition. Thousands of pairs may get this
+// far, so it goes by the lists of owners, and doesn't search each machine's features.
 fn Search.members(self, condition: Condition) -> List<Size> {
-  second = condition.second else condition.first
-  rarer = if @owners[second].size < @owners[condition.first].size {
-    second
-  } else {
-    condition.first
-  }
-
-  @owners[rarer].filter(at => condition.matches(@machines[at]))
+  second = condition.second else return @owners[condition.first]
+  var has_second = List.filled(@machines.size, false)
+  for at in @owners[second] { has_second[at] = true }
+  @owners[condition.first].filter(at => has_second[at])
 }
 
 fn Layers.best_weight(self, machines: [Machine], members: [Size]) -> F64 {
