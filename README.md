@@ -41,7 +41,7 @@ A suspect's machines have to be sick more often than the rest, by more than luck
 - Zooming, regrouping, explaining and undoing don't change which machine is selected. Its tile is on the page that's worked out for the screen, and fits in the wall's area, even if that's one cell.
 - Choosing a suspect adds just that one to the explanations, and undoing removes just the last. An explanation's block is one group of the wall, with exactly the machines that have it and no earlier one. The other groups have only machines that have none.
 - After every change, the ranking is the search's answer for exactly those leftovers. What the search finds is only tested.
-- A greater share of the sick leftovers than of the healthy ones have each listed suspect. This is checked on every ranking, by a proved recount that drops any suspect that fails it.
+- A greater share of the sick leftovers than of the healthy ones have each listed suspect. This is checked on every ranking, by a proved recount, and the program panics if a suspect fails it.
 - The sick, healthy and silent counts are exact for every tile, dot, suspect and explanation, and for the leftovers. Printing them is only tested, and so are the counts in a machine's details.
 - Every machine of a page's tiles is in a dot. A dot's counts give a sick shade just when it has a sick machine, and the healthy shade just when it has no sick or silent one.
 - In color, each half of a cell is red, blue or gray just when its shade is sick, silent or healthy, going by the standard 256-color palette. With marks, a cell with a sick half gets a sick mark, and one with a silent half never gets the healthy mark. The selection's diamond shows the health of the shade that it covers. Painting each dot and the diamond into the right cells is only tested.

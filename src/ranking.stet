@@ -33,7 +33,10 @@ pub fn rank(snapshot: Fleet, machines: [Machine]) -> List<Suspect> {
   search = Search.new(snapshot, machines)
   var candidates = search.singles() + search.pairs()
   candidates.sort_by(candidate => -candidate.weight)
-  search.without_echoes(candidates).filter_map(condition => suspect.assess(condition, machines))
+  search.without_echoes(candidates).map(condition => {
+    suspect.assess(condition, machines)
+      else panic("a candidate's machines are sicker than the rest")
+  })
 }
 
 fn Search.new(snapshot: Fleet, machines: [Machine]) -> Search {
