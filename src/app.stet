@@ -27,6 +27,8 @@ pub type App {
   claim @wall.explanations == @inquiry.chosen.map(each => each.condition)
   claim @inquiry.is_about(@snapshot.value)
   claim are_counted_in_turn(@inquiry.chosen, @snapshot.machines)
+  // The leftovers are divided by the attribute that the title names.
+  claim @wall.is_grouped_by(@grouping)
 
 pub type Dialog = help | grouping(highlighted: AttributeId)
 
@@ -101,7 +103,7 @@ pub fn App.zoom_out(edit self) {
 
 pub fn App.group_by(edit self, attribute: AttributeId) {
   claim @selected == old @selected
-  claim @inquiry == old @inquiry
+  claim @inquiry == old @inquiry and @grouping == attribute
 
   @rearrange(@inquiry, attribute)
 }
@@ -133,7 +135,7 @@ pub fn App.undo_explanation(edit self) {
 fn App.rearrange(edit self, take inquiry: Inquiry, grouping: AttributeId) {
   proved require inquiry.is_about(@snapshot.value)
   proved require are_counted_in_turn(inquiry.chosen, @snapshot.machines)
-  claim @selected == old @selected and @inquiry == old inquiry
+  claim @selected == old @selected and @inquiry == old inquiry and @grouping == grouping
 
   @flight = Flight.new(@wall, @level)
   @grouping = grouping

@@ -56,6 +56,15 @@ pub spec fn belongs_in(section: Section, machine: Machine, explanations: [Condit
   }
 }
 
+// Says that each section of leftovers stands for its machines' value of this attribute.
+pub spec fn Wall.is_grouped_by(self, attribute: AttributeId) -> Bool {
+  every position, id in @order {
+    if @section_at(position) is :leftovers(feature) {
+      @machines[id].features.get(attribute) == feature
+    }
+  }
+}
+
 // Says that `counted` has the true number of sick, healthy and silent machines among `ids`.
 pub spec fn is_tally_of(counted: Tally, machines: [Machine], ids: [MachineId]) -> Bool {
   counted.sick == ids.count(id => has_health(machines, id, :sick))
@@ -80,11 +89,7 @@ pub fn Wall.arrange(
 ) -> Wall {
   claim result.order.size == snapshot.machines.size
   claim result.machines == snapshot.machines and result.explanations == explanations
-  claim every position, id in result.order {
-    if result.section_at(position) is :leftovers(feature) {
-      snapshot.machines[id].features.get(grouping) == feature
-    }
-  }
+  claim result.is_grouped_by(grouping)
 
   homes = snapshot.machines.map(machine => section_for(machine, explanations, grouping))
   section_of = places_in(sorted_sections(snapshot.machines, homes, grouping), homes)
