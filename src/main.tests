@@ -49,6 +49,30 @@ test "the wall is in color just when the terminal has 256 of them, and NO_COLOR 
   expect Stdout.out.contains("###") == not has_colors
 }
 
+// A thorough run also damages this file, and checks that nothing panics.
+test "a snapshot with every part of the format is ranked, explained and zoomed" {
+  run_as_written()
+  Fs.files["sample.csv"] = copy """
+    \u{feff}Machine,health,building,row,rack,slot,feed,version
+    web1,sick,north,r1,k1,1,"A, west",2.0
+    web2,healthy,north,r1,k1,2,B,1.9
+    web3,unhealthy,north,r1,k2,1,B,2.0
+    web4,OK,north,r1,k2,2,"A, west",1.9
+    web5, sick ,南,r1,k1,9,,2.0
+    web6,healthy,南,r1,k1,10,B,1.9
+    web7,sick,南,r1,k2,1,B,2.0
+    web8,healthy,南,r1,k2,2,"the ""new"" one",1.9
+    web9,,南,r1,k2,3,B,2.0
+    web10,silent,南,r2,k1,1,B,1.9
+    """.bytes
+
+  Stdin.after(1s, "1")
+  Stdin.after(2s, "+++++")
+  Stdin.after(3s, "q")
+  expect main_with(["sample.csv"]) == 0
+  expect Stdout.out.contains("#1 version=2.0") and Stdout.out.contains("feed=A, west")
+}
+
 test "Ctrl-C isn't a success" {
   run_as_written()
   Stdin.after(1s, "\x03")

@@ -508,3 +508,27 @@ test "whatever the names are, 80 columns have room for the counts, the page and 
     expect lines[size.1 - 2].contains(" {state.machine().health.name}")
   }
 }
+
+type Tiny = Int where 1 <= it <= 12
+
+test "no names, keys or tiny screens make it panic, in color or in marks" (
+  first: Server,
+  others: List<Server>,
+  filler: Text,
+  ink: Ink,
+  steps: List<(u8, Tiny, Tiny)>,
+) {
+  set_time_limit(120s)
+  presses =
+    Step.all.map(step => step.keys) + ["g", "?", escape, "\r", "\t", "[", "]", "N", home, end]
+  servers = ([first] + others.first_items(10)).flat_map(server => List.filled(8, server))
+  var state = app_with_names(filler, servers), session = ui.Session.new((80, 24))
+  for (choice, columns, rows) in steps.first_items(30) {
+    session.advance(flight.frame_time)
+    session.resize((columns * columns, rows))
+    session.send_keys(presses[Int(choice) % presses.size])
+    frame =
+      session.render((edit provider) => with ui.View = edit provider { show(edit state, ink) })
+    expect (frame.columns, frame.rows) == (columns * columns, rows)
+  }
+}
