@@ -44,12 +44,15 @@ A suspect's machines have to be sick more often than the rest, by more than luck
 - A greater share of the sick leftovers than of the healthy ones have each listed suspect. This is checked on every ranking, by a proved recount, and the program panics if a suspect fails it.
 - The sick, healthy and silent counts are exact for every tile, dot, suspect and explanation, and for the leftovers. Printing them is only tested, and so are the counts in a machine's details.
 - Every machine of a page's tiles is in a dot. A dot's counts give a sick shade just when it has a sick machine, and the healthy shade just when it has no sick or silent one.
-- In color, each half of a cell is red, blue or gray just when its shade is sick, silent or healthy, going by the standard 256-color palette. With marks, a cell with a sick half gets a sick mark, and one with a silent half never gets the healthy mark. The selection's diamond shows the health of the shade that it covers. Painting each dot and the diamond into the right cells is only tested.
+- In color, each half of a cell is red, blue or gray just when its shade is sick, silent or healthy, going by which of red and blue is strongest in the standard 256-color palette. That says nothing of how well it stands out. With marks, a cell with a sick half gets a sick mark, and one with a silent half never gets the healthy mark. The selection's diamond shows the health of the shade that it covers. Painting each dot and the diamond into the right cells is only tested.
 
-The proofs begin from the fleet as it was read, and cover the calls that don't panic. Indexes and arithmetic that the compiler couldn't prove safe are checked at run time.
+The proofs begin from the fleet as it was read, use the program's own test of whether a machine has a suspect's attributes, and cover the calls that don't panic. Indexes and arithmetic that the compiler couldn't prove safe are checked at run time.
 
 ## What's only tested
 - Reading snapshots, the order of the groups, and that each building, row and rack has the right machines.
+- Which machines have a suspect's attributes, and that the pages of a zoom level together show each machine once.
 - Which suspects are listed, and in what order. The whole list is compared with a plain search, on generated fleets and their leftovers. Random sickness seldom gets a suspect.
 - The screen. On generated fleets, every pixel of the wall at rest is compared with its machines, in color and in marks, and every count is recounted. While the specks fly, only healthy machines look healthy.
+- That long names leave room for the counts, the page number and the selected machine's health on 80 columns.
+- That many columns which agree don't make the ranking much slower.
 - The animation, the keys, and the choice between color and marks.

@@ -9,7 +9,7 @@ import ./suspect { Condition, Suspect }
 pub const max_suspects = 9
 
 // A candidate with this share of the best one's weight is listed even if it has the same machines,
-// because the snapshot can't tell which of the two is to blame.
+// because it separates them nearly as well, and may be the one that's to blame.
 const rival_share = 0.9
 
 // The machines to explain, and what's worked out about them once for the whole search.

@@ -3,8 +3,8 @@ import extra/tui { Color, Style }
 import ./health { Health, Tally }
 
 // These go from the least alarming to the most. `color` is one of the 256 indexed colors, and
-// `mark` is for a terminal that doesn't have those. Healthy is gray and not green, so that people
-// who can't tell red from green still see the specks.
+// `mark` is for a terminal that doesn't have those. Healthy is gray and not green, since many
+// people can't tell red from green.
 pub table Shade | color: u8 | mark: Str | health: Health {
   healthy       | 236       | "·"       | :healthy
   some_silent   | 24        | "?"       | :silent
