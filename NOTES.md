@@ -1,13 +1,7 @@
 # Notes
 
 ## Open questions
-- The spec gives no snapshot format. This program reads a CSV file with a line for each machine.
-- The spec doesn't say what "best separate" means. This program asks how much better a machine's health can be predicted once you know whether it has the attribute.
-- Should a broad attribute come before the narrow causes inside it? If 8 firmwares are half sick, and all run on the Linux that 60% of the fleet has, `os=linux` is first and the firmwares follow. Choosing it takes them all into one block, though the other Linux machines are as healthy as the rest. The alternative is to leave out a suspect that the narrower ones account for. That would also drop `vendor=dell` when 8 Dell racks fail.
-- Should a near copy of the best suspect be listed when the snapshot can tell them apart? If `version=new` is on 80% of the fleet and is the only cause, an `os=linux` that adds 1,500 healthy machines to it is listed second, by the nine-tenths rule below. The alternative is to list it only if luck could explain the difference.
-- Where does a group go if none of its machines reported? It's sorted among those with no sick machine, so a rack that went dark may be many pages in. The alternative is to put it before them.
-- Do the faintest specks have to show for someone who can't see red? A dot that's under 3% sick is a dark red, about as bright as the healthy gray. NO_COLOR gives marks in its place. The alternative is a brighter red, with less range left to show the rate.
-- Should long names be told apart on the tiles? A heading is cut at its end, after as few as 20 columns, so hosts with a long prefix all look the same until they're selected. The alternative is to leave out the part that they share.
+None.
 
 ## Rules that must always hold
 1. Every machine appears exactly once, however the wall is arranged.
@@ -34,6 +28,7 @@
 - For 0.6 s after the wall is rearranged, the red specks are on their way, and their places are empty. The selected machine's dot doesn't fly.
 - The selection's diamond covers one cell of the wall, and shows the health of the worst machine there.
 - A suspect that only overlaps stronger ones is still listed if it has at least nine tenths of the best one's G statistic.
+- A broad attribute may come before the narrow causes inside it.
 - Each new ranking is shown from its top.
 - The screen waits for each ranking, whose time grows with the square of the number of columns. That's some seconds for 100,000 machines with 60 columns.
 - At most nine suspects are listed. A very small fleet may have none, since luck could explain any pattern in it.
