@@ -4,15 +4,15 @@ import ./health { Health }
 import ./samples { Server, fleet_of, plain_tally }
 import ./snapshot as reader
 
-// Some machines in one rack, all with the same attributes x, y and z.
+// Some machines in one rack, all with the same attributes.
 data Batch { values: Str, sick: Size = 0, healthy: Size = 0, silent: Size = 0 }
 
 fn ranked(snapshot: Fleet) -> List<Text> {
   rank(snapshot, snapshot.machines).map(each => each.condition.describe(snapshot))
 }
 
-fn ranked_batches(batches: [Batch]) -> List<Text> {
-  var text = "machine,health,building,row,rack,x,y,z\n"
+fn ranked_batches(batches: [Batch], attributes: Str = "x,y,z") -> List<Text> {
+  var text = "machine,health,building,row,rack,{attributes}\n"
   for number, batch in batches {
     counted = Tally { sick: batch.sick, healthy: batch.healthy, silent: batch.silent }
     for kind in Health.all {
@@ -134,6 +134,27 @@ test "a common attribute isn't ranked because a real cause's machines happen to 
   ]) == ["x=bad"]
 }
 
+test "a common attribute isn't ranked because most machines have both it and the cause" {
+  set_time_limit(120s)
+  batches = [
+    Batch { values: "new,linux", sick: 8000, healthy: 72_000 },
+    Batch { values: "old,linux", healthy: 1500 },
+    Batch { values: "old,bsd", healthy: 18_500 },
+  ]
+
+  expect ranked_batches(batches, "version,os") == ["version=new"]
+}
+
+test "an attribute isn't ranked because it overlaps a cause that's inside a broader one" {
+  // Apart from y=hot's machines, those with z=warm are as sick as any others with x=new.
+  expect ranked_batches([
+    Batch { values: "new,hot,warm", sick: 100 },
+    Batch { values: "new,cool,warm", sick: 20, healthy: 80 },
+    Batch { values: "new,cool,cold", sick: 400, healthy: 1600 },
+    Batch { values: "old,cool,cold", healthy: 2000 },
+  ]) == ["x=new", "y=hot"]
+}
+
 test "two attributes of the same machines are both listed" {
   expect ranked_batches([
     Batch { values: "a,p,-", sick: 30, healthy: 3 },
@@ -141,10 +162,10 @@ test "two attributes of the same machines are both listed" {
   ]) == ["x=a", "y=p"]
 }
 
-test "a suspect that overlaps the best is listed just when it has nine tenths of its weight" {
-  // y=p has all of x=a's machines, and some healthy ones too. With 8 of those it has 90.6% of the
-  // weight, and with 9 it has 89.7%.
-  (extra, expected) = each((8, "x=a y=p"), (9, "x=a"))
+test "a suspect that overlaps the best is listed just when its G is at most 10 below the best's" {
+  // x=a has a G of 372.95. y=p has all of its machines, and some healthy ones too. With one of
+  // those its G is 367.63, with two it's 362.66, and with three it's 358.01.
+  (extra, expected) = each((1, "x=a y=p"), (2, "x=a"), (3, "x=a"), (9, "x=a"))
   suspects = ranked_batches([
     Batch { values: "a,p,-", sick: 60, healthy: 4 },
     Batch { values: "b,p,-", healthy: extra },
