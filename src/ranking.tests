@@ -11,7 +11,7 @@ fn ranked(snapshot: Fleet) -> List<Text> {
   rank(snapshot, snapshot.machines).map(each => each.condition.describe(snapshot))
 }
 
-fn ranked_batches(batches: [Batch], attributes: Str = "x,y,z") -> List<Text> {
+fn fleet_of_batches(batches: [Batch], attributes: Str = "x,y,z") -> Fleet {
   var text = "machine,health,building,row,rack,{attributes}\n"
   for number, batch in batches {
     counted = Tally { sick: batch.sick, healthy: batch.healthy, silent: batch.silent }
@@ -22,8 +22,10 @@ fn ranked_batches(batches: [Batch], attributes: Str = "x,y,z") -> List<Text> {
     }
   }
 
-  ranked(reader.parse(text) catch problem { panic("{problem}") })
+  reader.parse(text) catch problem { panic("{problem}") }
 }
+
+fn ranked_batches(batches: [Batch]) -> List<Text> { ranked(fleet_of_batches(batches)) }
 
 test "the value that separates best comes first" {
   expect ranked_batches([
@@ -142,7 +144,7 @@ test "a common attribute isn't ranked because most machines have both it and the
     Batch { values: "old,bsd", healthy: 18_500 },
   ]
 
-  expect ranked_batches(batches, "version,os") == ["version=new"]
+  expect ranked(fleet_of_batches(batches, "version,os")) == ["version=new"]
 }
 
 test "an attribute isn't ranked because it overlaps a cause that's inside a broader one" {
@@ -352,4 +354,50 @@ fn faulty_fleet(seed: u64) -> Fleet {
 test "the ranking is what a plain search finds, in a fleet with overlapping faults" (seed: u64) {
   set_time_limit(120s)
   expect_plain_rankings(faulty_fleet(seed))
+}
+
+// Only x=bad and y=bad affect a machine's health, and either may be inside the other. Each batch
+// has exactly its rate of sickness, so there's no luck in it. The values of z may overlap anything.
+fn fleet_with_two_causes(edit rng: random.Rng) -> Fleet {
+  (x_tenths, y_tenths, usual_tenths) = (1 + rng.below(10), 1 + rng.below(10), rng.below(2))
+  var batches: List<Batch> = [
+    Batch { values: "ok,ok,p", sick: usual_tenths, healthy: 10 - usual_tenths },
+  ]
+
+  kinds: List<(Str, Str, Int)> = [
+    ("ok,ok,p", "ok,ok,q", usual_tenths),
+    ("bad,ok,p", "bad,ok,q", x_tenths),
+    ("ok,bad,p", "ok,bad,q", y_tenths),
+    ("bad,bad,p", "bad,bad,q", max(x_tenths, y_tenths)),
+  ]
+
+  for (with_p, with_q, tenths) in kinds {
+    for values in [with_p, with_q] {
+      tens = [0, 0, 1, 3, 10, 40][rng.below(6)]
+      batches.push(Batch { values, sick: tens * tenths, healthy: tens * (10 - tenths) })
+    }
+  }
+
+  fleet_of_batches(batches)
+}
+
+test "once the real causes are listed, nothing follows that the snapshot tells from the best" (
+  seed: u64,
+) {
+  set_time_limit(120s)
+  var rng = random.new(seed)
+  for _ in 0..10 {
+    snapshot = fleet_with_two_causes(edit rng)
+    suspects = rank(snapshot, snapshot.machines)
+    g_statistics = suspects.map(each => {
+      members = snapshot.machines.filter(machine => each.condition.matches(machine))
+      2.0 * plain_weight(members, snapshot.machines)
+    })
+
+    var unlisted = snapshot.features.count(feature => feature.value == "bad")
+    for place, each in suspects {
+      if unlisted == 0 { expect g_statistics[0] - g_statistics[place] <= 10.0 }
+      if each.condition.describe(snapshot) is "x=bad" | "y=bad" { unlisted -= 1 }
+    }
+  }
 }
