@@ -10,6 +10,7 @@ None.
 4. A machine that didn't report is never counted as healthy or as sick.
 5. Choosing an explanation gathers exactly its machines that weren't explained yet, and the next ranking is about the leftovers alone.
 6. A sick machine never looks healthy, however far out I zoom.
+7. An attribute isn't listed just because its machines overlap a real cause's, where the snapshot clearly tells the two apart.
 
 ## Other rules
 - A snapshot is refused whole, with the reason, if it has an unknown health, a repeated or empty machine name, a missing or unnamed column, or no machines. The exit code is 1.
@@ -27,7 +28,6 @@ None.
 - Tiles on a page are the same size, however many machines they hold.
 - For 0.6 s after the wall is rearranged, the red specks are on their way, and their places are empty. The selected machine's dot doesn't fly.
 - The selection's diamond covers one cell of the wall, and shows the health of the worst machine there.
-- A suspect that only overlaps stronger ones is still listed if it has at least nine tenths of the best one's G statistic.
 - A broad attribute may come before the narrow causes inside it.
 - Each new ranking is shown from its top.
 - The screen waits for each ranking, whose time grows with the square of the number of columns. That's some seconds for 100,000 machines with 60 columns.

@@ -34,7 +34,7 @@ Red is sick, gray is healthy, and blue is *silent*, which means that the machine
 It's CSV in UTF-8. The first five columns are required, in any order, and every other column is an attribute. Health is `healthy` or `ok`, `sick` or `unhealthy`, or for a machine that didn't report, `silent`, `unreported` or nothing.
 
 ## The ranking
-A suspect's machines have to be sick more often than the rest, by more than luck would give among so many values (a G-test). Each half of a pair has to narrow the other down. A suspect that only stands out because it overlaps a stronger one, such as a rack on a failed feed, is left out, unless it's nearly as strong as the best. Silent machines are counted beside each suspect, but don't affect its rank.
+A suspect's machines have to be sick more often than the rest, by more than luck would give among so many values (a G-test). Each half of a pair has to narrow the other down. A suspect that only stands out because it overlaps stronger ones, such as a rack on a failed feed, is left out, unless its G statistic is at most 10 below the best one's. Silent machines are counted beside each suspect, but don't affect its rank.
 
 ## What's proved
 - Every machine has exactly one place in every arrangement. A place is in exactly one group at each zoom, and a tile's machine is in exactly one of its dots.
@@ -51,7 +51,7 @@ The proofs begin from the fleet as it was read, use the program's own test of wh
 ## What's only tested
 - Reading snapshots, the order of the groups, and that each building, row and rack has the right machines.
 - Which machines have a suspect's attributes, and that the pages of a zoom level together show each machine once.
-- Which suspects are listed, and in what order. The whole list is compared with a plain search, on generated fleets and their leftovers. Random sickness seldom gets a suspect.
+- Which suspects are listed, and in what order. The whole list is compared with a plain search, on generated fleets and their leftovers. Random sickness seldom gets a suspect, and once a fleet's real causes are listed, only a close rival of the best can follow.
 - The screen. On generated fleets, every pixel of the wall at rest is compared with its machines, in color and in marks, and every count is recounted. While the specks fly, only healthy machines look healthy.
 - That long names leave room for the counts, the page number and the selected machine's health on 80 columns.
 - That many columns which agree don't make the ranking much slower.

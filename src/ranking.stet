@@ -8,9 +8,10 @@ import ./suspect { Condition, Suspect }
 // There's a digit key for each.
 pub const max_suspects = 9
 
-// A candidate with this share of the best one's weight is listed even if it has the same machines,
-// because it separates them nearly as well, and may be the one that's to blame.
-const rival_share = 0.9
+// The snapshot can't tell a candidate from the best one if its weight is at most this far below,
+// which is 10 in the G statistic. It may be the one that's to blame, so it's listed even if it has
+// the same machines.
+const rival_gap = 5.0
 
 // The machines to explain, and what's worked out about them once for the whole search.
 type Search {
@@ -115,7 +116,7 @@ fn Search.weight_needed(self, condition: Condition) -> F64 {
   evidence.needed(@choices[condition.first] * second_choices)
 }
 
-// The machines, divided by the first listed condition that each one meets. Layer 0 meets none.
+// The machines, divided by the listed conditions. Layer 0 meets none.
 type Layers { layer_of: List<Size>, tallies: List<Tally> }
 
 // An echo only stands out because it overlaps stronger candidates. If a power feed fails, each of
@@ -123,14 +124,22 @@ type Layers { layer_of: List<Size>, tallies: List<Tally> }
 // candidate's machines only with others in the same layer.
 fn Search.without_echoes(self, strongest_first: [Candidate]) -> List<Condition> {
   var listed = List<Condition>()
-  var layers = Layers { layer_of: List.filled(@machines.size, 0), tallies: [@whole] }
+
+  // `broad` goes by the first listed condition that a machine meets, so it can't see a cause that's
+  // inside another. `fine` goes by all of them. That spreads the evidence thin, so it's added up.
+  var broad = Layers.new(@machines, @whole), fine = Layers.new(@machines, @whole)
   for candidate in strongest_first {
     if listed.size == max_suspects { break }
     members = @members(candidate.condition)
-    is_rival = candidate.weight >= rival_share * strongest_first[0].weight
-    if is_rival or layers.best_weight(@machines, members) >= @weight_needed(candidate.condition) {
+    needed = @weight_needed(candidate.condition)
+    is_rival = strongest_first[0].weight - candidate.weight <= rival_gap
+    stands_alone = broad.weights(@machines, members).any(weight => weight >= needed)
+      and fine.weights(@machines, members).sum() >= needed
+
+    if is_rival or stands_alone {
       listed.push(candidate.condition)
-      layers.add(@machines, members)
+      broad.add(@machines, members)
+      fine.split(@machines, members)
     }
   }
 
@@ -146,15 +155,18 @@ fn Search.members(self, condition: Condition) -> List<Size> {
   @owners[condition.first].filter(at => has_second[at])
 }
 
-fn Layers.best_weight(self, machines: [Machine], members: [Size]) -> F64 {
-  var parts = List.filled(@tallies.size, Tally {})
-  for at in members { parts[@layer_of[at]].add(machines[at].health) }
-
-  var best = 0.0
-  for layer, part in parts { best = max(best, evidence.weigh(part, @tallies[layer])) }
-  best
+fn Layers.new(machines: [Machine], whole: Tally) -> Layers {
+  Layers { layer_of: List.filled(machines.size, 0), tallies: [whole] }
 }
 
+// Returns the members' weight within each layer.
+fn Layers.weights(self, machines: [Machine], members: [Size]) -> List<F64> {
+  var parts = List.filled(@tallies.size, Tally {})
+  for at in members { parts[@layer_of[at]].add(machines[at].health) }
+  List.filled_by(parts.size, layer => evidence.weigh(parts[layer], @tallies[layer]))
+}
+
+// Moves the members that are still in layer 0 to a new layer.
 fn Layers.add(edit self, machines: [Machine], members: [Size]) {
   var moved = Tally {}
   for at in members {
@@ -165,4 +177,16 @@ fn Layers.add(edit self, machines: [Machine], members: [Size]) {
 
   @tallies[0] = @tallies[0].without(moved)
   @tallies.push(moved)
+}
+
+// Divides every layer in two, by moving its members to a new layer.
+fn Layers.split(edit self, machines: [Machine], members: [Size]) {
+  var moved = List.filled(@tallies.size, Tally {})
+  for at in members {
+    moved[@layer_of[at]].add(machines[at].health)
+    @layer_of[at] += moved.size
+  }
+
+  for layer, part in moved { @tallies[layer] = @tallies[layer].without(part) }
+  @tallies.extend(moved)
 }

@@ -194,6 +194,18 @@ test "a second cause inside a broad one is listed too" {
   expect suspects == ["x=new", "y=hot"]
 }
 
+test "a weak cause inside a broad one is still listed when a third cause divides its machines" {
+  // Neither half of z=weak would beat luck alone.
+  expect ranked_batches([
+    Batch { values: "new,hot,weak", sick: 9, healthy: 1 },
+    Batch { values: "new,cool,weak", sick: 7, healthy: 3 },
+    Batch { values: "new,hot,-", sick: 500, healthy: 500 },
+    Batch { values: "new,cool,-", sick: 300, healthy: 700 },
+    Batch { values: "old,hot,-", sick: 200, healthy: 800 },
+    Batch { values: "old,cool,-", healthy: 1000 },
+  ]).has("z=weak")
+}
+
 test "the demo's four faults are found, and nothing else" {
   set_time_limit(120s)
   expect ranked(reader.parse(demo.snapshot()))
@@ -246,13 +258,26 @@ fn stands_alone(trial: Trial, stronger: [Trial], reporting: [Machine]) -> Bool {
   })
 }
 
+// Returns whether the trial still beats luck if each machine is compared only with those that have
+// just the same stronger suspects.
+fn adds_evidence(trial: Trial, stronger: [Trial], reporting: [Machine]) -> Bool {
+  var sum = 0.0
+  for _, alike in reporting.group_by(
+    machine => stronger.map(each => each.members.has(machine.name))
+  ) {
+    sum += plain_weight(alike.filter(machine => trial.members.has(machine.name)), alike)
+  }
+
+  sum >= trial.needed
+}
+
 fn plain_ranking(snapshot: Fleet, machines: [Machine]) -> List<Condition> {
   reporting = machines.filter(machine => machine.health != :silent)
   var listed = List<Trial>()
   for trial in plain_trials(snapshot, reporting) {
     if listed.is_empty()
-        or trial.weight >= 0.9 * listed[0].weight
-        or stands_alone(trial, listed, reporting) {
+        or 2.0 * trial.weight >= 2.0 * listed[0].weight - 10.0
+        or (stands_alone(trial, listed, reporting) and adds_evidence(trial, listed, reporting)) {
       listed.push(trial)
     }
   }
