@@ -33,6 +33,22 @@ test "by another attribute, the sickest come first, and silent machines don't af
   expect names(snapshot, wall, :rack) == ["de", "b", "c", "f", "a"]
 }
 
+test "racks that went dark come after the sick ones, and before the healthy ones" {
+  var text = "machine,health,building,row,rack\n"
+  for at, (sick, silent) in [(0, 0), (0, 1), (0, 4), (1, 0), (0, 0), (0, 3)] {
+    for slot in 0..4 {
+      word = if slot < sick { "sick" } else if slot < silent { "silent" } else { "healthy" }
+      text.add("m{at}{slot},{word},b,r,k{at + 1}\n")
+    }
+  }
+
+  snapshot = reader.parse(text)
+  wall = Wall.arrange(snapshot, fleet.rack)
+  expect [0, 4, 8, 12, 16, 20].map(position => wall.name_at(snapshot, :rack, position))
+    == ["k4", "k3", "k6", "k2", "k1", "k5"]
+  expect wall.tally(wall.whole()) == Tally { sick: 1, healthy: 15, silent: 8 }
+}
+
 test "a group's rate of sickness is of the machines that reported" {
   snapshot = reader.parse("""
     machine,health,building,row,rack,feed
