@@ -1,4 +1,4 @@
-import ./samples { Grouping, Server, fleet_of }
+import ./samples { Cluster, Grouping, Server, fleet_of, fleet_of_clusters, plain_tally }
 import ./snapshot as reader
 
 const by_feed = """
@@ -26,7 +26,7 @@ test "by building, the wall is in order of location" {
   expect names(snapshot, wall, :rack) == ["ab", "c", "def"]
 }
 
-test "by another attribute, the sickest come first, and silent machines don't affect that" {
+test "by another attribute, the sickest come first, and the healthy last" {
   snapshot = reader.parse(by_feed)
   wall = Wall.arrange(snapshot, 3)
   expect names(snapshot, wall, :section) == ["de", "bc", "f", "a"]
@@ -102,5 +102,64 @@ test "at every level, each machine is in one group, which is counted correctly" 
     }
 
     expect seen.sorted() == List.filled_by(snapshot.machines.size, id => id)
+  }
+}
+
+// Compares two groups' odds, which are in the same order as their shares. Returns none for a tie.
+fn is_more_alarming(one: Tally, other: Tally) -> Bool? {
+  if (one.sick > 0) != (other.sick > 0) { return one.sick > 0 }
+  lead = if one.sick > 0 {
+    one.sick * other.healthy - other.sick * one.healthy
+  } else {
+    one.silent * other.healthy - other.silent * one.healthy
+  }
+
+  if lead == 0 { none } else { lead > 0 }
+}
+
+fn expect_true_order(snapshot: Fleet, grouping: Grouping, explanations: [Condition]) {
+  wall = Wall.arrange(snapshot, grouping, explanations)
+  tallies = wall.sections.map(section => {
+    plain_tally(
+      snapshot.machines.filter(each => section_for(each, explanations, grouping) == section)
+    )
+  })
+
+  for later in 0..tallies.size {
+    for earlier in 0..later {
+      match (wall.sections[earlier], wall.sections[later]) {
+        (:block(one), :block(other)) => expect one < other
+        (:leftovers(one), :leftovers(other)) if grouping == fleet.building => expect one < other
+        (:leftovers(one), :leftovers(other)) => {
+          expect is_more_alarming(tallies[earlier], tallies[later]) else (one < other)
+
+          // Whatever the rule is, nothing that needs a look hides behind a wholly healthy group.
+          if tallies[earlier].healthy == tallies[earlier].total() {
+            expect tallies[later].healthy == tallies[later].total()
+          }
+        }
+        (one, _) => expect one is :block(_)
+      }
+    }
+  }
+}
+
+test "the blocks come first, and then the groups that most need a look" (
+  first: Cluster,
+  others: List<Cluster>,
+  servers: List<Server>,
+  choices: List<u8>,
+) {
+  set_time_limit(120s)
+
+  // Most clusters have a sick machine, so every other one is cured.
+  var clusters = [first] + others.first_items(11)
+  for at in 0..clusters.size by 2 { clusters[at].sick = 0 }
+  for snapshot in [fleet_of_clusters(clusters), fleet_of([first.server] + servers)] {
+    features = choices.first_items(2).map(choice => Int(choice) % snapshot.features.size)
+    for grouping in 0..snapshot.attributes.size {
+      expect_true_order(snapshot, grouping, [])
+      expect_true_order(snapshot, grouping, features.map(each => Condition { first: each }))
+    }
   }
 }
