@@ -11,13 +11,14 @@ None.
 5. Choosing an explanation gathers exactly its machines that weren't explained yet, and the next ranking is about the leftovers alone.
 6. A sick machine never looks healthy, however far out I zoom.
 7. An attribute isn't listed just because its machines overlap a real cause's, where the snapshot clearly tells the two apart.
+8. Where groups are sorted by sickness, one that didn't report never comes after one that's wholly healthy.
 
 ## Other rules
 - A snapshot is refused whole, with the reason, if it has an unknown health, a repeated or empty machine name, a missing or unnamed column, or no machines. The exit code is 1.
 - Spaces around a cell are ignored, and so is the case of column names and of health. An empty attribute is a value of its own, shown as (blank).
 - A row belongs to its building and a rack to its row, so racks in different rows may share a name.
 - Names sort with their numbers by value, so r9 is before r10. A `slot` column orders the machines in a rack.
-- Buildings are in order of name. Any other grouping puts the highest rate of sickness first.
+- Buildings are in order of name. Any other grouping puts the highest rate of sickness first. The groups with no sick machine follow, with the highest share of silent machines first. Ties are in order of value.
 - A rate of sickness is a share of the machines that reported.
 - Moving to a tile selects its first sick machine, or its first machine if none is sick.
 - Zooming passes over a level that would show a single tile, except for the outermost.

@@ -34,6 +34,13 @@ pub fn Tally.sick_share(self) -> F64? {
   if @reported() == 0 { none } else { F64(@sick) / F64(@reported()) }
 }
 
+// Returns the share of all the machines that are silent.
+pub fn Tally.silent_share(self) -> F64 {
+  require @total() > 0
+
+  F64(@silent) / F64(@total())
+}
+
 // Rounding never makes it look as if none are sick, or all are.
 pub fn Tally.sick_percent(self) -> Text {
   percent = 100.0 * (@sick_share() else return "-")

@@ -142,7 +142,7 @@ pub fn section_for(machine: Machine, explanations: [Condition], grouping: Attrib
 }
 
 // The blocks come first. Buildings then stay in their own order, like a map, and any other grouping
-// puts the sickest first.
+// puts the sickest first, and then those with the greatest share of silent machines.
 fn sorted_sections(machines: [Machine], homes: [Section], grouping: AttributeId) -> List<Section> {
   var tallies = Map<Section, Tally>()
   for id, machine in machines {
@@ -152,7 +152,9 @@ fn sorted_sections(machines: [Machine], homes: [Section], grouping: AttributeId)
   tallies.keys().sorted_by(section => match section {
     :block(number) => (0, 0.0, number)
     :leftovers(feature) if grouping == fleet.building => (1, 0.0, feature)
-    :leftovers(feature) => (1, -(tallies[section].sick_share() else 0.0), feature)
+    :leftovers(feature) if tallies[section].sick_share() is some(share) and share > 0.0 =>
+      (1, -share, feature)
+    :leftovers(feature) => (2, -tallies[section].silent_share(), feature)
   })
 }
 
