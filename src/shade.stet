@@ -1,6 +1,7 @@
 // The color of a dot, which may stand for many machines.
 import extra/tui { Color, Style }
 import ./health { Health, Tally }
+import ./looks
 
 // These go from the least alarming to the most. `color` is one of the 256 indexed colors, and
 // `mark` is for a terminal that doesn't have those. Healthy is gray and not green, since many
@@ -75,4 +76,9 @@ test "a dot is a brighter red if more of its machines are sick" {
   })
 
   expect colors == [52, 52, 88, 88, 124, 124, 160, 160, 196, 196]
+}
+
+test "one sick machine among a thousand has a contrast of 2 to 1 against a healthy dot" {
+  (speck, healthy) = (Shade.of(Tally { sick: 1, healthy: 999 }), Shade.of(Tally { healthy: 1000 }))
+  expect (looks.contrast(:numbered(speck.color), :numbered(healthy.color)) else 0) >= 200
 }

@@ -2,6 +2,7 @@
 import csv
 import ./demo
 import ./fleet { Machine }
+import ./looks
 import ./partition { Span }
 import ./samples { Cluster, Server, fleet_of, fleet_of_clusters, plain_tally }
 import ./screens
@@ -197,6 +198,29 @@ test "on 80 columns, the title has the whole page number" {
   _ = render(edit session, edit state)
   session.send_keys("1gjj\r{end}")
   expect render(edit session, edit state).lines()[0].contains("page 126 of 126")
+}
+
+test "in the demo, every speck has a contrast of 2 to 1 against the healthy dots" {
+  set_time_limit(120s)
+  var state = App.new(snapshot.parse(demo.snapshot())), session = ui.Session.new((80, 24))
+  frame =
+    session.render((edit provider) => with ui.View = edit provider { show(edit state, :colors) })
+  cells = screens.cells(frame)[1..21].flat_map(row => copy row[..80 - inquiry_view.width])
+  var reds = List<tui.Color>(), grays = List<tui.Color>()
+  for cell in cells {
+    for color in [
+      looks.upper_color(cell.text, cell.style),
+      looks.lower_color(cell.text, cell.style),
+    ] {
+      if looks.of_color(color) == :sick { reds.push_unique(color) }
+      if looks.of_color(color) == :healthy { grays.push_unique(color) }
+    }
+  }
+
+  expect not reds.is_empty() and not grays.is_empty()
+  for red in reds {
+    for gray in grays { expect (looks.contrast(red, gray) else 0) >= 200 }
+  }
 }
 
 test "the panel says why it has no suspects" (health: Health) {
