@@ -54,6 +54,10 @@ fn colored_cell(halves: (Shade?, Shade?)) -> (Str, Style) {
   claim looks.of_upper_half(result.0, result.1) == halves.0?.health
   claim looks.of_lower_half(result.0, result.1) == halves.1?.health
 
+  // It's the shade's own color, which `sickness_shows_without_hue` is about.
+  claim looks.upper_color(result.0, result.1) == color_of(halves.0)
+  claim looks.lower_color(result.0, result.1) == color_of(halves.1)
+
   match halves {
     (some(top), some(bottom)) if top == bottom => (" ", Style { background: color_of(top) })
     (some(top), bottom) => ("▀", Style { color: color_of(top), background: color_of(bottom) })
@@ -70,6 +74,13 @@ fn marked_cell(shown: Shade?) -> (Str, Style) {
 
 fn color_of(shown: Shade?) -> Color {
   if shown is some(each) { :numbered(each.color) } else { :usual }
+}
+
+// Someone who can't see red can still tell a sick dot from a healthy one, and that from no dot.
+pub proof fn sickness_shows_without_hue(sick: Shade, healthy: Shade) {
+  require sick.health == :sick, healthy.health == :healthy
+  claim looks.contrast(color_of(sick), color_of(healthy)) is some(ratio) and ratio >= 200
+  claim looks.contrast(color_of(healthy), looks.black) is some(ratio) and ratio >= 150
 }
 
 // Returns a cell that's all one shade, for a legend.
@@ -93,6 +104,8 @@ fn marker_cell(under: Shade, ink: Ink) -> (Str, Style) {
     :colors => looks.of_upper_half(result.0, result.1) == under.health
     :marks => looks.of_mark(result.0) == under.health
   }
+
+  claim if ink == :colors { looks.upper_color(result.0, result.1) == color_of(under) }
 
   style = match ink {
     :colors => Style { color: :numbered(231), background: color_of(under), bold: true }
