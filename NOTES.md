@@ -12,6 +12,7 @@ None.
 6. A sick machine never looks healthy, however far out I zoom.
 7. An attribute isn't listed just because its machines overlap a real cause's, where the snapshot clearly tells the two apart.
 8. Where groups are sorted by sickness, one that didn't report never comes after one that's wholly healthy.
+9. In color, a sick dot differs from a healthy one in brightness, and not only in hue.
 
 ## Other rules
 - A snapshot is refused whole, with the reason, if it has an unknown health, a repeated or empty machine name, a missing or unnamed column, or no machines. The exit code is 1.
@@ -20,6 +21,7 @@ None.
 - Names sort with their numbers by value, so r9 is before r10. A `slot` column orders the machines in a rack.
 - Buildings are in order of name. Any other grouping puts the highest rate of sickness first. The groups with no sick machine follow, with the highest share of silent machines first. Ties are in order of value.
 - A rate of sickness is a share of the machines that reported.
+- In color there are three reds: for a dot that's under 10% sick, under 50%, and the rest.
 - Moving to a tile selects its first sick machine, or its first machine if none is sick.
 - Zooming passes over a level that would show a single tile, except for the outermost.
 - Rearranging zooms all the way out. Choosing a suspect also goes back to grouping by building, so that the new block is near the selection.

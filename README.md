@@ -44,7 +44,7 @@ A suspect's machines have to be sick more often than the rest, by more than luck
 - A greater share of the sick leftovers than of the healthy ones have each listed suspect. This is checked on every ranking, by a proved recount, and the program panics if a suspect fails it.
 - The sick, healthy and silent counts are exact for every tile, dot, suspect and explanation, and for the leftovers. Printing them is only tested, and so are the counts in a machine's details.
 - Every machine of a page's tiles is in a dot. A dot's counts give a sick shade just when it has a sick machine, and the healthy shade just when it has no sick or silent one.
-- In color, each half of a cell is red, blue or gray just when its shade is sick, silent or healthy, going by which of red and blue is strongest in the standard 256-color palette. That says nothing of how well it stands out. With marks, a cell with a sick half gets a sick mark, and one with a silent half never gets the healthy mark. The selection's diamond shows the health of the shade that it covers. Painting each dot and the diamond into the right cells is only tested.
+- In color, each half of a cell is red, blue or gray just when its shade is sick, silent or healthy, going by which of red and blue is strongest in the standard 256-color palette. In that palette, every sick shade has a contrast of at least 2 to 1 against the healthy one, as WCAG defines it, and the healthy one has at least 1.5 to 1 against black. With marks, a cell with a sick half gets a sick mark, and one with a silent half never gets the healthy mark. The selection's diamond shows the health of the shade that it covers. Painting each dot and the diamond into the right cells is only tested.
 
 The proofs begin from the fleet as it was read, use the program's own test of whether a machine has a suspect's attributes, and cover the calls that don't panic. Indexes and arithmetic that the compiler couldn't prove safe are checked at run time.
 

@@ -45,7 +45,7 @@ test "the wall is in color just when the terminal has 256 of them, and NO_COLOR 
   vars[name] = value
   Stdin.after(2s, "q")
   with Env = FakeEnv { arguments: ["fleet.csv"], vars } { expect main() == 0 }
-  expect Stdout.out.contains("48;5;196") == has_colors
+  expect Stdout.out.contains("48;5;203") == has_colors
   expect Stdout.out.contains("###") == not has_colors
 }
 

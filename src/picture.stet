@@ -124,7 +124,7 @@ test "a cell shows both of its pixels in color, and the worse one as a mark" {
 
   picture.draw(edit frame, :colors)
   expect frame.text().trim() == "▀▀▄"
-  expect frame.runs()[0][1].style == Style { color: :numbered(236), background: :numbered(196) }
+  expect frame.runs()[0][1].style == Style { color: :numbered(236), background: :numbered(203) }
 }
 
 test "a pixel that's alone in its cell has its own color, in either half" {

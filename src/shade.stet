@@ -5,16 +5,17 @@ import ./looks
 
 // These go from the least alarming to the most. `color` is one of the 256 indexed colors, and
 // `mark` is for a terminal that doesn't have those. Healthy is gray and not green, since many
-// people can't tell red from green.
+// people can't tell red from green. The palette has few reds that are bright enough to show against
+// that gray, so some shades share one.
 pub table Shade | color: u8 | mark: Str | health: Health {
   healthy       | 236       | "·"       | :healthy
   some_silent   | 24        | "?"       | :silent
   mostly_silent | 33        | "?"       | :silent
-  barely_sick   | 52        | ":"       | :sick
-  slightly_sick | 88        | "+"       | :sick
-  partly_sick   | 124       | "x"       | :sick
-  largely_sick  | 160       | "X"       | :sick
-  mostly_sick   | 196       | "#"       | :sick
+  barely_sick   | 160       | ":"       | :sick
+  slightly_sick | 160       | "+"       | :sick
+  partly_sick   | 196       | "x"       | :sick
+  largely_sick  | 196       | "X"       | :sick
+  mostly_sick   | 203       | "#"       | :sick
 }
 
 pub fn Shade.of(machines: Tally) -> Shade {
@@ -75,7 +76,10 @@ test "a dot is a brighter red if more of its machines are sick" {
     Shade.of(Tally { sick, healthy: 100 - sick, silent: 500 }).color
   })
 
-  expect colors == [52, 52, 88, 88, 124, 124, 160, 160, 196, 196]
+  expect colors == [160, 160, 160, 160, 196, 196, 196, 196, 203, 203]
+
+  luminances = colors.filter_map(color => looks.luminance(:numbered(color)))
+  expect luminances.is_sorted() and Set.of(luminances).size >= 3
 }
 
 test "one sick machine among a thousand has a contrast of 2 to 1 against a healthy dot" {
