@@ -223,6 +223,39 @@ test "in the demo, every speck has a contrast of 2 to 1 against the healthy dots
   }
 }
 
+// Returns the lines at 120x30, zoomed to one rack's machines.
+fn rack_of(names: [Text]) -> List<Text> {
+  rows = names.map(name => "{name},healthy,b,r,k\n").join("")
+  var state = App.new(snapshot.parse("machine,health,building,row,rack\n{rows}"))
+  var session = ui.Session.new((120, 30))
+  _ = render(edit session, edit state)
+  session.send_keys("+")
+  render(edit session, edit state).lines().map(line => copy line)
+}
+
+// Returns the words on the wall that have a digit. Those are the headings, if the tiles are too
+// short for counts.
+fn headings_in(lines: [Text], size: (Int, Int)) -> List<Text> {
+  on_wall = lines[1..size.1 - 3].map(line => cut_out(line, 0, size.0 - inquiry_view.width))
+  on_wall.flat_map(
+    line => line.words()
+      .filter(word => word.bytes.any(byte => byte.is_digit()))
+      .map(word => copy word)
+  )
+}
+
+test "machines with long names are told apart on their tiles" {
+  numbers = List.filled_by(40, at => at.zero_pad(4))
+  lines = rack_of(numbers.map(number => "prod-search-frontend-euw1-{number}.example.net"))
+  expect headings_in(lines, (120, 30)) == numbers.map(number => "…{number}…")
+  expect lines[28].starts_with("◇ prod-search-frontend-euw1-0000.example.net healthy")
+}
+
+test "names that fit their tiles stay whole" {
+  names = List.filled_by(40, at => "web{at + 1}")
+  expect headings_in(rack_of(names), (120, 30)) == names
+}
+
 test "the panel says why it has no suspects" (health: Health) {
   server = Server { health, building: 0, row: 0, rack: 0, feed: 0, version: 0 }
   var state = App.new(fleet_of([server])), session = ui.Session.new((80, 24))
