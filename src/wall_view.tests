@@ -1,3 +1,4 @@
+import csv
 import ./looks
 import ./samples { Grouping, Server, fleet_of }
 import ./screens
@@ -241,5 +242,113 @@ test "tabs in a name don't carry it past its tile" {
   for width in 2..30 {
     expect tui.display_width(drawn(snapshot, wall, :section, 0, (width, 4)).lines()[0].trim_end())
       < width
+  }
+}
+
+fn is_word_edge(name: Str, at: Size) -> Bool {
+  at == 0 or at == name.size or not (is_in_word(name[at - 1]) and is_in_word(name[at]))
+}
+
+fn is_in_word(byte: u8) -> Bool { byte.is_letter() or byte.is_digit() }
+
+// Tries each length, to find the longest run of whole words that all of these ASCII names start
+// with.
+fn plain_shared_start(names: [Text], most: Size) -> Size {
+  for size in reverse 1..most + 1 {
+    start = names[0][..size]
+    if start.bytes.any(is_in_word)
+        and names.all(name => name.starts_with(start) and is_word_edge(name, size)) {
+      return size
+    }
+  }
+
+  0
+}
+
+fn backwards(name: Str) -> Text { name.char_list().reversed().map(char => "{char}").join("") }
+
+// Returns what's left of a name without the start and the end that its page shares.
+fn plain_own_part(name: Str, names: [Text]) -> Text {
+  shortest = names.map(each => each.size).min() else panic("a page has a tile")
+  start = plain_shared_start(names, shortest)
+  end = plain_shared_start(names.map(each => backwards(each)), shortest - start)
+  if start + end == name.size { return name }
+  "…".repeat(min(start, 1)) + name[start..name.size - end] + "…".repeat(min(end, 1))
+}
+
+fn expect_true_heading(heading: Str, name: Str, names: [Text], width: Size) {
+  whole = if name.size <= width { name } else { plain_own_part(name, names) }
+  if whole.char_count() <= width {
+    expect heading == whole
+    return
+  }
+
+  // It fills the tile, with as much of one end as of the other, give or take a column.
+  chars = whole.char_list()
+  expect heading.char_list() == chars[..width / 2] + ['…'] + chars[chars.size - (width - 1) / 2..]
+}
+
+// Some of these begin or end alike, so that names often differ in the middle of a word.
+table Piece | text: Str {
+  one       | "1"
+  twelve    | "12"
+  web       | "web"
+  frontend  | "frontend"
+  dash      | "-"
+  dot       | "."
+  domain    | ".example.net"
+}
+
+fn spell(pieces: [Piece]) -> Text { pieces.first_items(6).map(piece => piece.text).join("") }
+
+type Wide = Int where 1 <= it <= 100
+
+test "every heading is its name, less what the page shares and then its middle, as it needs" (
+  start: List<Piece>,
+  middles: (List<Piece>, List<List<Piece>>),
+  end: List<Piece>,
+  level: Level,
+  size: (Wide, Side),
+) {
+  set_time_limit(120s)
+  names = ([middles.0] + middles.1).map(middle => "m{spell(start)}{spell(middle)}{spell(end)}")
+  rows = Set.of(names).keys().map(name => {
+    place = [Level.section, :row, :rack].map(each => if each == level { name } else { "one" })
+    "{name},ok,{place.join(",")}\n"
+  })
+
+  snapshot = reader.parse("machine,health,building,row,rack\n{rows.join("")}")
+  wall = Wall.arrange(snapshot, fleet.building)
+  for selected in [0, rows.size / 2, rows.size - 1] {
+    lines = drawn(snapshot, wall, level, selected, size).lines().map(line => line.pad_end(size.0))
+    tiles = Page.around(snapshot, wall, level, selected, size.0, size.1).tiles
+    on_page = tiles.map(tile => wall.name_at(snapshot, level, tile.span.start))
+    for at, tile in tiles {
+      if tile.rect.height == 1 { continue }
+      cells = lines[tile.rect.y].char_list()[tile.rect.x..tile.rect.x + tile.rect.width]
+      heading = cells.map(char => "{char}").join("").trim()
+      expect_true_heading(heading, on_page[at], on_page, max(tile.rect.width - 1, 1))
+    }
+  }
+}
+
+type Serial = Int where 0 <= it <= 999_999
+
+test "machines that differ only in a number never look alike, whatever is around it" (
+  start: Text,
+  end: Text,
+  serials: List<Serial>,
+) {
+  var writer = csv.Writer.for_programs(',')
+  writer.write_row(["machine", "health", "building", "row", "rack"])
+  numbers = Set.of(serials.first_items(10) + [1000, 1001]).keys().sorted()
+  for number in numbers {
+    writer.write_row(["prod-search{start}-{number}.{end}example.net", "ok", "b", "r", "k"])
+  }
+
+  snapshot = reader.parse(writer.take_text())
+  lines = drawn(snapshot, Wall.arrange(snapshot, fleet.building), :machine, 0, (21, 24)).lines()
+  for at, number in numbers {
+    expect lines[at * (24 / numbers.size)].trim() == "…{number}…"
   }
 }
