@@ -18,6 +18,8 @@ A zoomable wall of a hundred thousand servers, in the terminal. It ranks the att
 
 Red is sick, gray is healthy, and blue is *silent*, which means that the machine didn't report. A dot may stand for many machines. It's red if any of them is sick, and brighter if more are. With fewer than 256 colors, or with NO_COLOR, the dots are marks such as `#`, `·` and `?`, and the selection is `◆` on a sick cell, `◈` on a silent one and `◇` on a healthy one.
 
+A name that's too long for its tile loses the whole words that all the names on that page start and end with, as in `…0017…`. If it's still too long, or is alone on its page, it loses its middle. So two headings can still look alike. Select a tile to read more of its name below the wall.
+
 ## A snapshot
 
     machine,health,building,row,rack,feed,version
@@ -53,6 +55,7 @@ The proofs begin from the fleet as it was read, use the program's own test of wh
 - Which machines have a suspect's attributes, and that the pages of a zoom level together show each machine once.
 - Which suspects are listed, and in what order. The whole list is compared with a plain search, on generated fleets and their leftovers. Random sickness seldom gets a suspect, and once a fleet's real causes are listed, only a close rival of the best can follow.
 - The screen. On generated fleets, every pixel of the wall at rest is compared with its machines, in color and in marks, and every count is recounted. While the specks fly, only healthy machines look healthy.
+- The tiles' headings, which are compared with a plain version on generated names.
 - That long names leave room for the counts, the page number and the selected machine's health on 80 columns.
 - That many columns which agree don't make the ranking much slower.
 - The animation, the keys, and the choice between color and marks.

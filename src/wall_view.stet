@@ -2,6 +2,7 @@
 import extra/tui { Frame, Style }
 import ./fleet { Fleet }
 import ./flight { Flight }
+import ./heading
 import ./health { Health, Tally }
 import ./mosaic { Mosaic, Rect }
 import ./page { Page, Tile }
@@ -31,8 +32,12 @@ pub fn draw(
   }
 
   picture.draw(edit frame, ink)
-  for tile in page.tiles {
-    draw_heading(edit frame, snapshot, wall, page, tile, is_selected: tile.span.has(selected))
+
+  // A page's tiles are all the same size.
+  names = page.tiles.map(tile => wall.name_at(snapshot, page.level, tile.span.start))
+  headings = heading.fit(names, inner_width(page.tiles[0]))
+  for at, tile in page.tiles {
+    draw_heading(edit frame, wall, tile, headings[at], is_selected: tile.span.has(selected))
   }
 
   marked = dot_at(page, selected) else panic("the page is the one around the selected machine")
@@ -134,17 +139,9 @@ fn paint_in_flight(
   }
 }
 
-fn draw_heading(
-  edit frame: Frame,
-  snapshot: Fleet,
-  wall: Wall,
-  page: Page,
-  tile: Tile,
-  is_selected: Bool,
-) {
+fn draw_heading(edit frame: Frame, wall: Wall, tile: Tile, name: Str, is_selected: Bool) {
   if heading_rows(tile) == 0 { return }
   width = inner_width(tile)
-  name = tui.truncate(wall.name_at(snapshot, page.level, tile.span.start), width)
   padding = " ".repeat(width - tui.display_width(name))
   frame.put(tile.rect.x, tile.rect.y, name + padding, Style { reverse: is_selected })
   if heading_rows(tile) == 1 { return }

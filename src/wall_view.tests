@@ -276,16 +276,16 @@ fn plain_own_part(name: Str, names: [Text]) -> Text {
   "…".repeat(min(start, 1)) + name[start..name.size - end] + "…".repeat(min(end, 1))
 }
 
-fn expect_true_heading(heading: Str, name: Str, names: [Text], width: Size) {
+fn expect_true_heading(shown: Str, name: Str, names: [Text], width: Size) {
   whole = if name.size <= width { name } else { plain_own_part(name, names) }
   if whole.char_count() <= width {
-    expect heading == whole
+    expect shown == whole
     return
   }
 
   // It fills the tile, with as much of one end as of the other, give or take a column.
   chars = whole.char_list()
-  expect heading.char_list() == chars[..width / 2] + ['…'] + chars[chars.size - (width - 1) / 2..]
+  expect shown.char_list() == chars[..width / 2] + ['…'] + chars[chars.size - (width - 1) / 2..]
 }
 
 // Some of these begin or end alike, so that names often differ in the middle of a word.
@@ -326,8 +326,8 @@ test "every heading is its name, less what the page shares and then its middle, 
     for at, tile in tiles {
       if tile.rect.height == 1 { continue }
       cells = lines[tile.rect.y].char_list()[tile.rect.x..tile.rect.x + tile.rect.width]
-      heading = cells.map(char => "{char}").join("").trim()
-      expect_true_heading(heading, on_page[at], on_page, max(tile.rect.width - 1, 1))
+      shown = cells.map(char => "{char}").join("").trim()
+      expect_true_heading(shown, on_page[at], on_page, max(tile.rect.width - 1, 1))
     }
   }
 }
