@@ -256,6 +256,20 @@ test "names that fit their tiles stay whole" {
   expect headings_in(rack_of(names), (120, 30)) == names
 }
 
+test "a line break in a suspect is shown as ?, before and after it's chosen" {
+  var text = "machine,health,building,row,rack,note\n"
+  for at in 0..400 {
+    text.add(if at < 58 { "m{at},sick,b,r,k,\"disk\nfail\"\n" } else { "m{at},ok,b,r,k,ok\n" })
+  }
+
+  var state = App.new(snapshot.parse(text)), session = ui.Session.new((80, 24))
+  for (pressed, number) in [("", "1"), ("1", "#1")] {
+    session.send_keys(pressed)
+    panel = render(edit session, edit state).lines().map(line => cut_out(line, 48, 80))
+    expect panel.has("{number} note=disk?fail")
+  }
+}
+
 test "the panel says why it has no suspects" (health: Health) {
   server = Server { health, building: 0, row: 0, rack: 0, feed: 0, version: 0 }
   var state = App.new(fleet_of([server])), session = ui.Session.new((80, 24))
