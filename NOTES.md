@@ -28,6 +28,7 @@ None.
 - A block has all of its suspect's unexplained machines, including healthy and silent ones.
 - Below the wall, long names give way to the counts and the health. A path loses its outer names first.
 - A heading that would be left with nothing, since its page shares all of its name, loses its middle instead. A shared start or end with no word in it, such as the blocks' #, is kept.
+- A line break in a name or a value is shown as ?.
 - The wall needs 5 rows. With fewer than 80 columns, counts may be cut off, with an ellipsis, and the silent one goes first.
 - Tiles on a page are the same size, however many machines they hold.
 - For 0.6 s after the wall is rearranged, the red specks are on their way, and their places are empty. The selected machine's dot doesn't fly.

@@ -1,6 +1,6 @@
 // The panel beside the wall, with the ranked suspects and what has been explained.
 import extra/term_ui as ui
-import extra/tui { Run, Style }
+import extra/tui { Frame, Run, Style }
 import ./fleet { Fleet }
 import ./health { Health, Tally }
 import ./inquiry { Inquiry }
@@ -54,12 +54,22 @@ fn column_titles() {
 }
 
 fn entry(snapshot: Fleet, number: Str, shown: Suspect) {
+  label = "{number} "
+  line = on_one_line(label + shown.condition.describe(snapshot))
   ui.styled_text([
-    Run { text: "{number} ", style: Style { color: :yellow, bold: true } },
-    Run { text: shown.condition.describe(snapshot) },
+    Run { text: label, style: Style { color: :yellow, bold: true } },
+    Run { text: line.trim_prefix(label) },
   ])
 
   counts(shown.matching)
+}
+
+// Returns text as the rest of the screen shows it, with ? for a line break. An entry wraps when
+// it's long, and so it would otherwise start a new row there.
+fn on_one_line(text: Str) -> Text {
+  var frame = Frame.new((tui.display_width(text), 1))
+  frame.put(0, 0, text, Style {})
+  frame.text()
 }
 
 fn counts(counted: Tally) {

@@ -1,5 +1,4 @@
 import csv
-import extra/tui { Frame }
 import ./snapshot as reader
 
 // Returns a fleet whose only suspect has `odd` in both its attribute and its value.
