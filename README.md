@@ -41,6 +41,7 @@ A suspect's machines have to be sick more often than the rest, by more than luck
 ## What's proved
 - Every machine has exactly one place in every arrangement. A place is in exactly one group at each zoom, and a tile's machine is in exactly one of its dots.
 - Zooming, regrouping, explaining and undoing don't change which machine is selected. Its tile is on the page that's worked out for the screen, and fits in the wall's area, even if that's one cell.
+- The pages of a group's tiles together show each of its machines once, on a screen of any size, whichever tile is selected. Drawing those tiles is only tested.
 - Choosing a suspect adds just that one to the explanations, and undoing removes just the last. An explanation's block is one group of the wall, with exactly the machines that have it and no earlier one. The other groups have only machines that have none, with one group for each value of the attribute that was chosen for grouping.
 - After every change, the ranking is the search's answer for exactly those leftovers. What the search finds is only tested.
 - A greater share of the sick leftovers than of the healthy ones have each listed suspect. This is checked on every ranking, by a proved recount, and the program panics if a suspect fails it.
@@ -52,7 +53,8 @@ The proofs begin from the fleet as it was read, use the program's own test of wh
 
 ## What's only tested
 - Reading snapshots, the order of the groups, and that each building, row and rack has the right machines.
-- Which machines have a suspect's attributes, and that the pages of a zoom level together show each machine once.
+- Which machines have a suspect's attributes.
+- That paging draws every tile once, with walls of up to 400 by 120 cells.
 - Which suspects are listed, and in what order. The whole list is compared with a plain search, on generated fleets and their leftovers. Random sickness seldom gets a suspect, and once a fleet's real causes are listed, only a close rival of the best can follow.
 - The screen. On generated fleets, every pixel of the wall at rest is compared with its machines, in color and in marks, and every count is recounted. While the specks fly, only healthy machines look healthy.
 - The tiles' headings, which are compared with a plain version on generated names.

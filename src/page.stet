@@ -4,7 +4,7 @@ import extra/tui
 import ./fleet { Fleet }
 import ./grid { Grid }
 import ./mosaic { Positive, Rect }
-import ./partition { Span }
+import ./partition { Partition, Span }
 import ./wall { Level, Wall }
 
 // A group of machines, and the cells that show it.
@@ -18,6 +18,16 @@ pub data Page {
   // The selected group's place among the siblings.
   current: Size,
   tiles: List<Tile>,
+}
+
+// Says that the page starts where the full pages before it end, and is full or has the last
+// sibling.
+pub spec fn Page.is_whole(self, groups: Partition) -> Bool {
+  first = @siblings.start + @current / @grid.per_page() * @grid.per_page()
+  @tiles.size == min(@grid.per_page(), @siblings.end - first) and every at, tile in @tiles {
+    groups.cuts.get(first + at) == tile.span.start
+      and groups.cuts.get(first + at + 1) == tile.span.end
+  }
 }
 
 const narrowest_tile = 8
@@ -41,6 +51,11 @@ pub fn Page.around(
     tile.rect.x + tile.rect.width <= width and tile.rect.y + tile.rect.height <= height
   }
 
+  // It has a tile for each of the siblings that belong on a page with its number, in order.
+  claim result.siblings == wall.siblings_at(level, position)
+  claim result.siblings.start + result.current == wall.groups(level).group_at(position)
+  claim result.is_whole(wall.groups(level))
+
   groups = wall.groups(level)
   siblings = wall.siblings_at(level, position)
   grid = Grid.fit(siblings.size(), tile_width(snapshot, wall, level, siblings), width, height)
@@ -51,6 +66,40 @@ pub fn Page.around(
   })
 
   Page { level, grid, siblings, current, tiles }
+}
+
+// Selecting any other machine on a page gives the same tiles. Every machine is on the page around
+// it, so the pages of one group's tiles together show each of its machines once.
+pub proof fn pages_show_each_machine_once(
+  snapshot: Fleet,
+  wall: Wall,
+  level: Level,
+  position: Size,
+  other: Size,
+  width: Positive,
+  height: Positive,
+) {
+  require position < wall.order.size, wall.parent_at(level, position).has(other)
+
+  claim if Page.around(snapshot, wall, level, position, width, height) returns one {
+    if Page.around(snapshot, wall, level, other, width, height) returns two {
+      if one.tiles.any(tile => tile.span.has(other)) { one.tiles == two.tiles }
+    }
+  }
+
+  prove if Page.around(snapshot, wall, level, position, width, height) returns one {
+    if Page.around(snapshot, wall, level, other, width, height) returns two {
+      one.siblings == two.siblings and one.grid == two.grid
+    }
+  }
+
+  prove if Page.around(snapshot, wall, level, position, width, height) returns one {
+    if Page.around(snapshot, wall, level, other, width, height) returns two {
+      if one.tiles.any(tile => tile.span.has(other)) {
+        one.current / one.grid.per_page() == two.current / one.grid.per_page()
+      }
+    }
+  }
 }
 
 // Includes a column for the gap between tiles.

@@ -244,6 +244,40 @@ fn headings_in(lines: [Text], size: (Int, Int)) -> List<Text> {
   )
 }
 
+test "the demo's pages show every rack once, whichever tile of each is selected" {
+  set_time_limit(120s)
+  (size, per_page) = each(((120, 40), 108), ((200, 60), 336))
+  var state = App.new(snapshot.parse(demo.snapshot())), session = ui.Session.new(size)
+  _ = render(edit session, edit state)
+  session.send_keys("gjj\r{home}")
+  _ = render(edit session, edit state)
+
+  var seen = List<Text>(), on_page = List<Text>(), tiles = List<page.Tile>()
+  for rack in 0..2500 {
+    shown = state.page(size.0 - inquiry_view.width, size.1 - text_rows)
+    if rack % per_page == 0 { tiles = shown.tiles }
+    expect shown.tiles == tiles
+
+    // Drawing is slow, so the screen is only read with the first, a middle or the last tile
+    // selected.
+    if [0, per_page / 2, tiles.size - 1].has(rack % per_page) {
+      lines = render(edit session, edit state).lines().map(line => copy line)
+      if rack % per_page == 0 {
+        on_page = headings_in(lines, size)
+        seen += on_page
+      }
+
+      expect headings_in(lines, size) == on_page
+      expect lines[0].contains("page {rack / per_page + 1} of {2500.ceil_div(per_page)},")
+    }
+
+    state.move(:right, shown)
+  }
+
+  racks = state.snapshot.machines.map(machine => machine.features[fleet.rack])
+  expect seen.sorted() == Set.of(racks).map(rack => state.snapshot.full_name(rack)).sorted()
+}
+
 test "machines with long names are told apart on their tiles" {
   numbers = List.filled_by(40, at => at.zero_pad(4))
   lines = rack_of(numbers.map(number => "prod-search-frontend-euw1-{number}.example.net"))

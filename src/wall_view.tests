@@ -352,3 +352,62 @@ test "machines that differ only in a number never look alike, whatever is around
     expect lines[at * (24 / numbers.size)].trim() == "…{number}…"
   }
 }
+
+type Hundreds = Int where 1 <= it <= 15
+type RealWidth = Int where 48 <= it <= 400
+type RealHeight = Int where 20 <= it <= 120
+
+// Each tile has one machine, which fills it below its heading.
+fn expect_every_tile_painted(screen: Str, shown: Page) {
+  rows = screen.lines().map(line => line.char_list())
+  for tile in shown.tiles {
+    mark = rows[tile.rect.y + heading_rows(tile)][tile.rect.x]
+    expect looks.of_mark("{mark}") is not none
+  }
+}
+
+// Goes through the pages as PgDn does, on a wall with this many tiles at one level.
+fn expect_each_tile_once(count: Size, level: Level, size: (Int, Int)) {
+  names = List.filled_by(count, at => "t{at}")
+  rows = List.filled_by(count, at => {
+    values = [Level.building, :row, :rack, :section].map(each => if each == level {
+      names[at]
+    } else {
+      "one"
+    })
+
+    "{names[at]},{Health.all[at % 3].name},{values.join(",")}\n"
+  })
+
+  snapshot = reader.parse("machine,health,building,row,rack,feed\n{rows.join("")}")
+  wall = Wall.arrange(snapshot, 3)
+  var seen = List<Text>(), selected = 0
+  loop {
+    screen = drawn(snapshot, wall, level, selected, size)
+    for word in screen.words() {
+      if word.starts_with("t") { seen.push(word) }
+    }
+
+    shown = Page.around(snapshot, wall, level, selected, size.0, size.1)
+    expect_every_tile_painted(screen, shown)
+    if shown.number() == shown.page_count() { break }
+    selected = shown.group_after(:next_page, count)
+  }
+
+  expect seen.sorted() == names.sorted()
+}
+
+test "on a real terminal, the pages of every level draw each tile once" (
+  hundreds: Hundreds,
+  size: (RealWidth, RealHeight),
+) {
+  set_time_limit(120s)
+  for level in Level.all {
+    if level != :details { expect_each_tile_once(100 * hundreds + 1, level, size) }
+  }
+}
+
+test "the largest terminal draws each of thousands of tiles once" {
+  set_time_limit(120s)
+  expect_each_tile_once(7000, :machine, (400, 120))
+}
