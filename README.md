@@ -41,6 +41,7 @@ A suspect's machines have to be sick more often than the rest, by more than luck
 ## What's proved
 - Every machine has exactly one place in every arrangement. A place is in exactly one group at each zoom, and a tile's machine is in exactly one of its dots.
 - Zooming, regrouping, explaining and undoing don't change which machine is selected. Its tile is on the page that's worked out for the screen, and fits in the wall's area, even if that's one cell.
+- Each zoom, in or out, stops at the next level that has several tiles, or else at the last level in that direction.
 - The pages of a group's tiles together show each of its machines once, on a screen of any size, whichever tile is selected. Drawing those tiles is only tested.
 - Choosing a suspect adds just that one to the explanations, and undoing removes just the last. An explanation's block is one group of the wall, with exactly the machines that have it and no earlier one. The other groups have only machines that have none, with one group for each value of the attribute that was chosen for grouping.
 - After every change, the ranking is the search's answer for exactly those leftovers. What the search finds is only tested.

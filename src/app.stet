@@ -82,9 +82,26 @@ pub fn App.select_next_sick(edit self, direction: Direction) {
   }
 }
 
+// Says that this level divides the group that the selected machine is in, one level further out.
+pub spec fn App.is_divided_at(self, level: Level) -> Bool {
+  parent = @wall.parent_at(level, @position())
+  @wall.groups(level).cuts.any(cut => parent.start < cut < parent.end)
+}
+
+// Says that zooming from one of these levels to the other passes over none that has several tiles.
+pub spec fn App.is_undivided_between(self, outer: Level, inner: Level) -> Bool {
+  every level: Level {
+    if Int(outer) < Int(level) < Int(inner) { not @is_divided_at(level) }
+  }
+}
+
 // Zooming passes over any level that would show a single tile.
 pub fn App.zoom_in(edit self) {
-  claim @selected == old @selected
+  claim @selected == old @selected and @wall == old @wall
+
+  // It stops at the next level in that has several tiles, or else at the machine's details.
+  claim @level == :details or (Int(@level) > Int(old @level) and @is_divided_at(@level))
+  claim @is_undivided_between(old @level, @level)
 
   while @level.inner() is some(inner) {
     @level = inner
@@ -93,7 +110,11 @@ pub fn App.zoom_in(edit self) {
 }
 
 pub fn App.zoom_out(edit self) {
-  claim @selected == old @selected
+  claim @selected == old @selected and @wall == old @wall
+
+  // It stops at the next level out that has several tiles, or else at the outermost.
+  claim @level == :section or (Int(@level) < Int(old @level) and @is_divided_at(@level))
+  claim @is_undivided_between(@level, old @level)
 
   while @level.outer() is some(outer) {
     @level = outer
@@ -144,7 +165,11 @@ fn App.rearrange(edit self, take inquiry: Inquiry, grouping: AttributeId) {
   @level = :section
 }
 
-fn App.has_several_tiles(self) -> Bool { @wall.siblings_at(@level, @position()).size() > 1 }
+fn App.has_several_tiles(self) -> Bool {
+  claim result == @is_divided_at(@level)
+
+  @wall.siblings_at(@level, @position()).size() > 1
+}
 
 // Prefers a sick machine, so that zooming in leads to one.
 fn App.select_in(edit self, span: Span) {

@@ -8,6 +8,7 @@ import ./samples { Cluster, Server, fleet_of, fleet_of_clusters, plain_tally }
 import ./screens
 import ./snapshot
 import ./suspect { Condition }
+import ./wall { Level }
 
 // The demo, with 12,000 machines.
 fn small_demo() -> App { App.new(snapshot.parse(demo.snapshot(3))) }
@@ -63,6 +64,17 @@ test "zooming goes from buildings through rows and racks to one machine, and bac
   expect path_after("++") == "east › r01 › k01"
   expect path_after("\r\r\r") == "east › r01 › k01 › m003040"
   expect screen_after("++++++------") == screen_after("")
+}
+
+test "zooming out of the demo stops at the racks, the rows and the buildings" {
+  set_time_limit(120s)
+  var state = App.new(snapshot.parse(demo.snapshot())), session = ui.Session.new((100, 30))
+  _ = render(edit session, edit state)
+  session.send_keys("+++")
+  for path in ["east › r01 › k02", "east › r01", "east"] {
+    session.send_keys("-")
+    expect render(edit session, edit state).lines()[27].cut_text("  ").0 == path
+  }
 }
 
 test "the arrows move between tiles, and stop at the edges" {
@@ -378,6 +390,66 @@ test "whatever is pressed or resized, the selection is in view and the counts ad
     expect rest == state.inquiry.leftovers
     expect state.inquiry.suspects.all(each => each.among == rest)
   }
+}
+
+// Returns a machine's section, building, row, rack and name, without asking the wall.
+fn address(state: App, machine: Machine) -> List<Text> {
+  block = state.inquiry.chosen.find_where(chosen => meets(machine, chosen.condition))
+  section = if block is some(number) { "#{number}" } else { "{machine.features[state.grouping]}" }
+  [section] + machine.features[..3].map(feature => "{feature}") + [machine.name]
+}
+
+// Returns the outermost and innermost levels, and any at which the selected machine's address first
+// differs from another's.
+fn plain_stops(state: App) -> List<Level> {
+  selected = address(state, state.machine())
+  depths =
+    state.snapshot.machines.map(machine => address(state, machine).common_prefix(selected).size)
+  Level.all.filter(level => level is :section | :details or depths.has(Int(level)))
+}
+
+// Takes the steps, and then zooms all the way in and out, under each grouping and in a block.
+fn expect_true_zooms(clusters: [Cluster], steps: [Step]) {
+  var state = App.new(fleet_of_clusters(clusters)), session = ui.Session.new((80, 24))
+  _ = render(edit session, edit state)
+  round_trip = List.filled(6, Step.zoom_in.keys) + List.filled(6, Step.zoom_out.keys)
+  rearrangements =
+    ["", "gj\r", "gj\r", "gj\r", "gj\r", "1{home}"].map(pressed => [pressed] + round_trip)
+  for pressed in steps.map(step => step.keys) + rearrangements.flat_map(presses => presses) {
+    (before, stops) = (Int(state.level), plain_stops(state))
+    session.send_keys(pressed)
+    _ = render(edit session, edit state)
+    if pressed == Step.zoom_in.keys {
+      expect state.level == (stops.first_where(level => Int(level) > before) else :details)
+    } else if pressed == Step.zoom_out.keys {
+      expect state.level == (stops.last_where(level => Int(level) < before) else :section)
+    }
+  }
+}
+
+test "each zoom stops at the next level that has several tiles, under any arrangement" (
+  first: Cluster,
+  others: List<Cluster>,
+  loners: List<Server>,
+  steps: List<Step>,
+) {
+  set_time_limit(120s)
+  alone = loners.first_items(8).map(server => Cluster { server, sick: 0, healthy: 0, silent: 0 })
+  expect_true_zooms([first] + others.first_items(7) + alone, steps.first_items(12))
+}
+
+test "zooming stops at just the levels that divide a group, whichever of them do" {
+  // Both feeds have machines in the first rack, and may have some in another building, row or rack.
+  places = [(0, 0, 0), (each(0, 1), 0, 0), (0, each(0, 1), 0), (0, 0, each(0, 1))]
+  clusters = places.flat_map(((building, row, rack)) => {
+    server = Server { health: :healthy, building, row, rack, feed: 0, version: 0 }
+    [
+      Cluster { server, sick: 0, healthy: 9, silent: 0 },
+      Cluster { server: Server { ..server, feed: 1 }, sick: 9, healthy: 0, silent: 0 },
+    ]
+  })
+
+  expect_true_zooms(clusters, [])
 }
 
 // This screen is large enough that only a tile's heading may have to leave out a count.
