@@ -177,6 +177,17 @@ test "a suspect that overlaps the best is listed just when its G is at most 10 b
   expect suspects.join(" ") == expected
 }
 
+test "a G that's 9.97 below the best's is close enough, and one that's 10.03 below isn't" {
+  (sick, expected) = each((55, "x=a y=p"), (56, "x=a"))
+  suspects = ranked_batches([
+    Batch { values: "a,p,-", sick, healthy: 4 },
+    Batch { values: "b,p,-", healthy: 2 },
+    Batch { values: "b,q,-", healthy: 598 },
+  ])
+
+  expect suspects.join(" ") == expected
+}
+
 test "of a dozen separate causes, the nine strongest are listed" {
   values: List<Text> = List.filled_by(12, at => "c{at},-,-")
   causes = List.filled_by(12, at => Batch { values: values[at], sick: 10 + at })
