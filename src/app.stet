@@ -2,8 +2,9 @@
 import ./fleet { AttributeId, Fleet, Machine, MachineId }
 import ./flight { Flight }
 import ./health { Tally }
-import ./inquiry { Inquiry, are_counted_in_turn }
+import ./inquiry { Inquiry }
 import ./mosaic { Positive }
+import ./outline { Outline }
 import ./page { Move, Page }
 import ./partition { Span }
 import ./wall { Level, Wall }
@@ -13,6 +14,8 @@ pub type App {
   pub readonly snapshot: Frozen<Fleet>,
   pub readonly feature_tallies: Frozen<List<Tally>>,
   pub readonly inquiry: Inquiry,
+  // The outline that each step was taken from, with the latest last.
+  pub readonly history: List<Frozen<Outline>> = [],
   pub readonly wall: Frozen<Wall>,
   pub readonly selected: MachineId = 0,
   pub readonly level: Level = :section,
@@ -23,10 +26,9 @@ pub type App {
   // The wall has the whole fleet, and the selected machine is on it.
   claim @wall.order.size == @snapshot.machines.size and @wall.machines == @snapshot.machines
   claim @selected < @wall.order.size
-  // The wall's blocks are those of the chosen suspects, and the ranking is of what they leave over.
-  claim @wall.explanations == @inquiry.chosen.map(each => each.condition)
+  // The wall and the panel have the same blocks, and the panel is up to date.
+  claim @wall.blocks == @inquiry.outline.blocks
   claim @inquiry.is_about(@snapshot.value)
-  claim are_counted_in_turn(@inquiry.chosen, @snapshot.machines)
   // The leftovers are divided by the attribute that the title names.
   claim @wall.is_grouped_by(@grouping)
 
@@ -124,43 +126,63 @@ pub fn App.zoom_out(edit self) {
 
 pub fn App.group_by(edit self, attribute: AttributeId) {
   claim @selected == old @selected
-  claim @inquiry == old @inquiry and @grouping == attribute
+  claim @inquiry == old @inquiry and @history == old @history and @grouping == attribute
 
   @rearrange(@inquiry, attribute)
 }
 
-// Accepts the suspect at this place in the ranking, if there is one. The wall goes back to
-// buildings, because with a tile for each rack the new block could be many pages away.
+// Accepts the suspect at this place in the ranking, if there is one.
 pub fn App.explain(edit self, place: Size) {
   claim @selected == old @selected
   claim if (old @inquiry).suspects.get(place) is some(suspect) {
-    @inquiry.chosen == (old @inquiry).chosen + [suspect]
+    @inquiry.outline == (old @inquiry).outline.after_choice(suspect.condition)
+      and @is_one_step_after(old self)
   } else {
-    @inquiry == old @inquiry
+    @inquiry == old @inquiry and @history == old @history
   }
 
   chosen = @inquiry.suspects.get(place) else return
-  @rearrange(Inquiry.new(@snapshot.value, @inquiry.chosen + [chosen]), fleet.building)
+  @step_to(@inquiry.outline.after_choice(chosen.condition))
 }
 
-pub fn App.undo_explanation(edit self) {
+pub fn App.undo(edit self) {
   claim @selected == old @selected
-  claim @inquiry.chosen == (old @inquiry).chosen[..max((old @inquiry).chosen.size - 1, 0)]
+  claim if (old @history).is_empty() {
+    @inquiry == old @inquiry and @history.is_empty()
+  } else {
+    (old self).is_one_step_after(self)
+  }
 
-  if @inquiry.chosen.is_empty() { return }
-  earlier = copy @inquiry.chosen[..@inquiry.chosen.size - 1]
-  @rearrange(Inquiry.new(@snapshot.value, earlier), @grouping)
+  before = @history.pop() else return
+  @rearrange(Inquiry.new(@snapshot.value, before.value), @grouping)
+}
+
+// Says that the history is that of `before`, and then its outline.
+pub spec fn App.is_one_step_after(self, before: App) -> Bool {
+  @history.size == before.history.size + 1
+    and @history[..before.history.size] == before.history
+    and @history[before.history.size].value == before.inquiry.outline
+}
+
+// Takes a step that can be undone. The wall goes back to buildings, because with a tile for each
+// rack the blocks could be many pages away.
+fn App.step_to(edit self, take outline: Outline) {
+  claim @selected == old @selected and @inquiry.outline == old outline
+  claim @is_one_step_after(old self)
+
+  @history.push(Frozen.of(@inquiry.outline))
+  @rearrange(Inquiry.new(@snapshot.value, outline), fleet.building)
 }
 
 // Changes the inquiry and the wall together, so that they always agree.
 fn App.rearrange(edit self, take inquiry: Inquiry, grouping: AttributeId) {
   proved require inquiry.is_about(@snapshot.value)
-  proved require are_counted_in_turn(inquiry.chosen, @snapshot.machines)
-  claim @selected == old @selected and @inquiry == old inquiry and @grouping == grouping
+  claim @selected == old @selected and @history == old @history
+  claim @inquiry == old inquiry and @grouping == grouping
 
   @flight = Flight.new(@wall, @level)
   @grouping = grouping
-  @wall = Frozen.of(Wall.arrange(@snapshot.value, grouping, inquiry.explanations()))
+  @wall = Frozen.of(Wall.arrange(@snapshot.value, grouping, inquiry.outline.blocks))
   @inquiry = inquiry
   @level = :section
 }

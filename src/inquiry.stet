@@ -1,45 +1,44 @@
-// The explanations that have been chosen so far, and the suspects for what they leave over.
+// An outline with its machines counted, and the suspects for what its blocks leave over.
+import ./block { Block, BlockId, owner_of }
 import ./fleet { Fleet, Machine }
 import ./health { Tally }
+import ./outline { Outline }
 import ./ranking
-import ./suspect { Condition, Suspect }
+import ./suspect { Suspect }
 
 pub type Inquiry {
-  // Each was counted among the machines that the ones before it left over.
-  pub readonly chosen: List<Suspect>,
+  pub readonly outline: Outline,
+  // The tally of each block's own machines.
+  pub readonly owned: List<Tally>,
   pub readonly leftovers: Tally,
   pub readonly suspects: List<Suspect>,
 }
 
-// The machines that meet none of the chosen conditions.
-pub spec fn left_over(machines: [Machine], chosen: [Suspect]) -> [Machine] {
-  machines.filter(machine => every each in chosen { not each.condition.matches(machine) })
+// A block's own machines, or the leftovers if `owner` is none.
+pub spec fn owned_by(owner: BlockId?, machines: [Machine], blocks: [Block]) -> [Machine] {
+  machines.filter(machine => owner_of(machine, blocks) == owner)
 }
 
-// Says that the ranking and its counts are of all the leftovers of this fleet, and nothing else.
+// Says that each count is of the machines of this fleet that are there now, and that the ranking is
+// of all the leftovers, and nothing else.
 pub spec fn Inquiry.is_about(self, snapshot: Fleet) -> Bool {
-  left = left_over(snapshot.machines, @chosen)
-  fleet.is_tally(@leftovers, left)
+  blocks = @outline.blocks
+  left = owned_by(none, snapshot.machines, blocks)
+  @owned.size == blocks.size
+    and (every id, own in @owned { fleet.is_tally(own, owned_by(id, snapshot.machines, blocks)) })
+    and fleet.is_tally(@leftovers, left)
     and @suspects == ranking.rank(snapshot, left)
     and every each in @suspects { each.is_counted_among(left) }
 }
 
-// Says that each was counted among the machines that the ones before it left over.
-pub spec fn are_counted_in_turn(chosen: [Suspect], machines: [Machine]) -> Bool {
-  every number, each in chosen { each.is_counted_among(left_over(machines, chosen[..number])) }
-}
+pub fn Inquiry.new(snapshot: Fleet, take outline: Outline = Outline.new()) -> Inquiry {
+  claim result.outline == old outline and result.is_about(snapshot)
 
-pub fn Inquiry.new(snapshot: Fleet, take chosen: List<Suspect> = []) -> Inquiry {
-  claim result.chosen == old chosen and result.is_about(snapshot)
+  var owned = List.filled(outline.blocks.size, Tally {}), left = List<Machine>()
+  for machine in snapshot.machines {
+    owner = owner_of(machine, outline.blocks)
+    if owner is some(id) { owned[id].add(machine.health) } else { left.push(machine) }
+  }
 
-  machines = unexplained(snapshot.machines, chosen)
-  Inquiry { chosen, leftovers: fleet.tally(machines), suspects: ranking.rank(snapshot, machines) }
-}
-
-pub fn Inquiry.explanations(self) -> List<Condition> { @chosen.map(each => each.condition) }
-
-fn unexplained(machines: [Machine], chosen: [Suspect]) -> List<Machine> {
-  claim result == left_over(machines, chosen)
-
-  machines.filter(machine => not chosen.any(each => each.condition.matches(machine)))
+  Inquiry { outline, owned, leftovers: fleet.tally(left), suspects: ranking.rank(snapshot, left) }
 }

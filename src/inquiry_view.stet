@@ -5,7 +5,7 @@ import ./fleet { Fleet }
 import ./health { Health, Tally }
 import ./inquiry { Inquiry }
 import ./shade
-import ./suspect { Suspect }
+import ./suspect { Condition }
 
 pub const width = 32
 pub const scroll_name = "inquiry"
@@ -26,10 +26,10 @@ pub fn show(snapshot: Fleet, inquiry: Inquiry) {
   }
 
   // Each ranking is shown from its top, since that's where its best suspect is.
-  if ui.has_changed("chosen", "{inquiry.chosen.size}") { ui.scroll_to(scroll_name, 0) }
+  if ui.has_changed("outline", "{inquiry.outline.blocks.size}") { ui.scroll_to(scroll_name, 0) }
   ui.scroll(scroll_name, () => {
-    for at, each in inquiry.suspects { entry(snapshot, "{at + 1}", each) }
-    if not inquiry.chosen.is_empty() { explained(snapshot, inquiry) }
+    for at, each in inquiry.suspects { entry(snapshot, "{at + 1}", each.condition, each.matching) }
+    if not inquiry.outline.blocks.is_empty() { explained(snapshot, inquiry) }
   })
 }
 
@@ -43,7 +43,10 @@ fn explained(snapshot: Fleet, inquiry: Inquiry) {
   ui.label("")
   ui.label("Explained", style: heading)
   column_titles()
-  for at, each in inquiry.chosen { entry(snapshot, "#{at + 1}", each) }
+  for id, each in inquiry.outline.blocks {
+    entry(snapshot, each.label(), each.condition, inquiry.owned[id])
+  }
+
   ui.label("Leftovers")
   counts(inquiry.leftovers)
 }
@@ -53,15 +56,15 @@ fn column_titles() {
   ui.label("rate".pad_start(percent_width) + titles, style: dim)
 }
 
-fn entry(snapshot: Fleet, number: Str, shown: Suspect) {
+fn entry(snapshot: Fleet, number: Str, condition: Condition, counted: Tally) {
   label = "{number} "
-  line = on_one_line(label + shown.condition.describe(snapshot))
+  line = on_one_line(label + condition.describe(snapshot))
   ui.styled_text([
     Run { text: label, style: Style { color: :yellow, bold: true } },
     Run { text: line.trim_prefix(label) },
   ])
 
-  counts(shown.matching)
+  counts(counted)
 }
 
 // Returns text as the rest of the screen shows it, with ? for a line break. An entry wraps when

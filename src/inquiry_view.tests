@@ -17,7 +17,8 @@ fn fleet_with(odd: Str) -> Fleet {
 fn expect_entries_as_elsewhere(odd: Str) {
   snapshot = fleet_with(odd)
   ranked = Inquiry.new(snapshot)
-  for (inquiry, number) in [(ranked, "1"), (Inquiry.new(snapshot, ranked.suspects), "#1")] {
+  chosen = Inquiry.new(snapshot, ranked.outline.after_choice(ranked.suspects[0].condition))
+  for (inquiry, number) in [(ranked, "1"), (chosen, "#1")] {
     var session = ui.Session.new((200, 12)), elsewhere = Frame.new((200, 1))
     panel =
       session.render((edit provider) => with ui.View = edit provider { show(snapshot, inquiry) })

@@ -73,7 +73,7 @@ fn obey(edit app: App, command: Command, page: Page) {
     :zoom_out => app.zoom_out()
     :regroup => app.dialog = :grouping(app.grouping)
     :explain(place) => app.explain(place)
-    :undo => app.undo_explanation()
+    :undo => app.undo()
     :scroll_suspects(rows) => ui.scroll_by(inquiry_view.scroll_name, rows)
     :help => app.dialog = :help
     :quit => ui.quit()

@@ -369,7 +369,7 @@ test "whatever is pressed or resized, the selection is in view and the counts ad
   var state = App.new(fleet_of(servers)), session = ui.Session.new((80, 24))
   _ = render(edit session, edit state)
   for (step, columns, rows) in steps.first_items(30) {
-    before = state.selected
+    (before, asked) = (state.selected, state.inquiry)
     session.advance(flight.frame_time)
     session.resize((columns, rows))
     session.send_keys(step.keys)
@@ -380,11 +380,16 @@ test "whatever is pressed or resized, the selection is in view and the counts ad
     expect screen.contains("{diamond_for(state.machine())} {state.machine().name} ")
     expect screens.count_diamonds(screen) == if state.level == :details { 1 } else { 2 }
 
-    // Each block has the machines that its suspect was ranked on, and the rest are the leftovers.
+    // A new block has the machines that its suspect was ranked on.
+    if step.keys.to_int() is some(digit) and asked.suspects.get(digit - 1) is some(chosen) {
+      expect state.inquiry.owned[asked.outline.blocks.size] == chosen.matching
+    }
+
+    // Each block has the machines that the panel counts for it, and the rest are the leftovers.
     var rest = fleet.tally(state.snapshot.machines)
-    for number, chosen in state.inquiry.chosen {
-      expect state.wall.tally(state.wall.groups(:section).span(number)) == chosen.matching
-      rest = rest.without(chosen.matching)
+    for number, own in state.inquiry.owned {
+      expect state.wall.tally(state.wall.groups(:section).span(number)) == own
+      rest = rest.without(own)
     }
 
     expect rest == state.inquiry.leftovers
@@ -394,7 +399,7 @@ test "whatever is pressed or resized, the selection is in view and the counts ad
 
 // Returns a machine's section, building, row, rack and name, without asking the wall.
 fn address(state: App, machine: Machine) -> List<Text> {
-  block = state.inquiry.chosen.find_where(chosen => meets(machine, chosen.condition))
+  block = state.inquiry.outline.blocks.find_where(chosen => meets(machine, chosen.condition))
   section = if block is some(number) { "#{number}" } else { "{machine.features[state.grouping]}" }
   [section] + machine.features[..3].map(feature => "{feature}") + [machine.name]
 }
@@ -503,7 +508,7 @@ fn panel_row(machines: [Machine]) -> Text {
 
 fn expect_true_panel(state: App, lines: [Str]) {
   var left = copy state.snapshot.machines, explained = List<Text>()
-  for number, chosen in state.inquiry.chosen {
+  for number, chosen in state.inquiry.outline.blocks {
     block = left.filter(machine => meets(machine, chosen.condition))
     left.retain(machine => not meets(machine, chosen.condition))
     explained.push("#{number + 1} {chosen.condition.describe(state.snapshot.value)}")

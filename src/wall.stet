@@ -1,9 +1,9 @@
 // An arrangement of the fleet. It lines the machines up so that every group, at every level of
 // zoom, is one unbroken span of the line.
+import ./block { Block, BlockId, owner_of }
 import ./fleet { AttributeId, FeatureId, Fleet, Machine, MachineId }
 import ./health { Health, Tally }
 import ./partition { Partition, Span }
-import ./suspect { Condition }
 
 // What the wall's tiles stand for, from the outside in. The sections depend on the arrangement, and
 // each is then divided by location. At `details`, one machine fills the screen.
@@ -13,13 +13,13 @@ pub fn Level.inner(self) -> Level? { Level.all.get(Int(self) + 1) }
 
 pub fn Level.outer(self) -> Level? { Level.all.get(Int(self) - 1) }
 
-// The machines of one explanation, or the unexplained ones that share a feature.
-pub type Section = block(Size) | leftovers(FeatureId)
+// One block's own machines, or the leftovers that share a feature.
+pub type Section = block(BlockId) | leftovers(FeatureId)
 
 pub type Wall {
   // The machines that were arranged. Only claims read this, so it takes no memory.
   pub readonly machines: ProofOnly<List<Machine>>,
-  pub readonly explanations: List<Condition>,
+  pub readonly blocks: List<Block>,
   // The machine at each position, and the position of each machine.
   pub readonly order: List<MachineId>,
   pub readonly positions: List<Size>,
@@ -42,17 +42,17 @@ pub type Wall {
   claim @sections.all_distinct(section => section)
   claim every group, section in @sections {
     every position in @levels[0].cuts[group]..@levels[0].cuts[group + 1] {
-      belongs_in(section, @machines[@order[position]], @explanations)
+      belongs_in(section, @machines[@order[position]], @blocks)
     }
   }
 
-pub spec fn belongs_in(section: Section, machine: Machine, explanations: [Condition]) -> Bool {
+pub spec fn belongs_in(section: Section, machine: Machine, blocks: [Block]) -> Bool {
   match section {
-    :block(number) => number < explanations.size
-      and explanations[number].matches(machine)
-      and not explanations[..number].any(each => each.matches(machine))
+    :block(owner) => owner < blocks.size
+      and blocks[owner].accepts(machine)
+      and not blocks[..owner].any(each => each.accepts(machine))
     :leftovers(feature) =>
-      machine.features.has(feature) and not explanations.any(each => each.matches(machine))
+      machine.features.has(feature) and not blocks.any(each => each.accepts(machine))
   }
 }
 
@@ -81,17 +81,13 @@ spec fn are_running_tallies(tallies: [Tally], machines: [Machine], order: [Machi
     and every end, counted in tallies { is_tally_of(counted, machines, order[..end]) }
 }
 
-// Gathers a block for each explanation, and divides the leftovers by the attribute `grouping`.
-pub fn Wall.arrange(
-  snapshot: Fleet,
-  grouping: AttributeId,
-  explanations: [Condition] = [],
-) -> Wall {
+// Gathers the machines of each block, and divides the leftovers by the attribute `grouping`.
+pub fn Wall.arrange(snapshot: Fleet, grouping: AttributeId, blocks: [Block] = []) -> Wall {
   claim result.order.size == snapshot.machines.size
-  claim result.machines == snapshot.machines and result.explanations == explanations
+  claim result.machines == snapshot.machines and result.blocks == blocks
   claim result.is_grouped_by(grouping)
 
-  homes = snapshot.machines.map(machine => section_for(machine, explanations, grouping))
+  homes = snapshot.machines.map(machine => section_for(machine, blocks, grouping))
   section_of = places_in(sorted_sections(snapshot.machines, homes, grouping), homes)
   order = line_up(section_of)
   levels = Level.all.map(level => {
@@ -117,7 +113,7 @@ pub fn Wall.arrange(
 
   Wall {
     machines: proof_only(snapshot.machines),
-    explanations,
+    blocks,
     positions: positions_in(order),
     tallies_before: running_tallies(snapshot.machines, order),
     order,
@@ -126,19 +122,19 @@ pub fn Wall.arrange(
   }
 }
 
-// A machine belongs to the first explanation that it meets.
-pub fn section_for(machine: Machine, explanations: [Condition], grouping: AttributeId) -> Section {
-  claim belongs_in(result, machine, explanations)
+// A machine belongs to the first block that accepts it.
+pub fn section_for(machine: Machine, blocks: [Block], grouping: AttributeId) -> Section {
+  claim belongs_in(result, machine, blocks)
   claim if result is :leftovers(feature) { machine.features.get(grouping) == feature }
-  claim (result is :leftovers(_)) == not explanations.any(each => each.matches(machine))
-  claim if result is :block(number) {
-    number < explanations.size
-      and explanations[number].matches(machine)
-      and not explanations[..number].any(each => each.matches(machine))
+  claim (result is :leftovers(_)) == not blocks.any(each => each.accepts(machine))
+  claim if result is :block(owner) {
+    owner < blocks.size
+      and blocks[owner].accepts(machine)
+      and not blocks[..owner].any(each => each.accepts(machine))
   }
 
-  number = explanations.find_where(each => each.matches(machine))
-  if number is some(found) { :block(found) } else { :leftovers(machine.features[grouping]) }
+  found = owner_of(machine, blocks) else return :leftovers(machine.features[grouping])
+  :block(found)
 }
 
 // The blocks come first. Buildings then stay in their own order, like a map, and any other grouping
@@ -150,7 +146,7 @@ fn sorted_sections(machines: [Machine], homes: [Section], grouping: AttributeId)
   }
 
   tallies.keys().sorted_by(section => match section {
-    :block(number) => (0, 0.0, number)
+    :block(owner) => (0, 0.0, owner)
     :leftovers(feature) if grouping == fleet.building => (1, 0.0, feature)
     :leftovers(feature) if tallies[section].sick_share() is some(share) and share > 0.0 =>
       (1, -share, feature)
@@ -269,24 +265,24 @@ pub fn Wall.section_at(self, position: Size) -> Section {
   @sections[@groups(:section).group_at(position)]
 }
 
-// A machine is in an explanation's block just when that's the first one that it meets, and the
-// block is one group of the wall, with nothing else in it.
-pub proof fn a_block_has_exactly_its_machines(wall: Wall, number: Size, id: MachineId) {
+// A machine is in a block's section just when that's the first block that accepts it, and the
+// section is one group of the wall, with nothing else in it.
+pub proof fn a_block_has_exactly_its_machines(wall: Wall, owner: BlockId, id: MachineId) {
   require id < wall.machines.size
-  claim (wall.section_at(wall.positions[id]) == :block(number))
-    == belongs_in(:block(number), wall.machines[id], wall.explanations)
+  claim (wall.section_at(wall.positions[id]) == :block(owner))
+    == belongs_in(:block(owner), wall.machines[id], wall.blocks)
   claim every group, section in wall.sections {
-    if section == :block(number) {
+    if section == :block(owner) {
       wall.groups(:section).span(group).has(wall.positions[id])
-        == belongs_in(section, wall.machines[id], wall.explanations)
+        == belongs_in(section, wall.machines[id], wall.blocks)
     }
   }
 }
 
 fn Wall.section_name(self, snapshot: Fleet, section: Section) -> Text {
   match section {
-    :block(number) => "#{number + 1} {@explanations[number].describe(snapshot)}"
-    :leftovers(feature) if @explanations.is_empty() => snapshot.full_name(feature)
+    :block(owner) => @blocks[owner].describe(snapshot)
+    :leftovers(feature) if @blocks.is_empty() => snapshot.full_name(feature)
     :leftovers(feature) => "rest of {snapshot.full_name(feature)}"
   }
 }

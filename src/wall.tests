@@ -1,5 +1,7 @@
+import ./outline { Outline }
 import ./samples { Cluster, Grouping, Server, fleet_of, fleet_of_clusters, plain_tally }
 import ./snapshot as reader
+import ./suspect { Condition }
 
 const by_feed = """
   machine,health,building,row,rack,feed
@@ -17,6 +19,12 @@ fn names(snapshot: Fleet, wall: Wall, level: Level) -> List<Text> {
     span = groups.span(group)
     wall.order[span.start..span.end].map(id => snapshot.machines[id].name).join("")
   })
+}
+
+fn blocks_for(conditions: [Condition]) -> List<Block> {
+  var made = Outline.new()
+  for condition in conditions { made = made.after_choice(condition) }
+  made.blocks
 }
 
 test "by building, the wall is in order of location" {
@@ -66,7 +74,8 @@ test "each explanation gathers the machines that an earlier one didn't" {
   snapshot = reader.parse(by_feed)
   (b, c) = (snapshot.machines[1].features, snapshot.machines[2].features)
   in_rack_and_feed = Condition { first: c[fleet.rack], second: c[3] }
-  wall = Wall.arrange(snapshot, fleet.building, [in_rack_and_feed, Condition { first: b[3] }])
+  blocks = blocks_for([in_rack_and_feed, Condition { first: b[3] }])
+  wall = Wall.arrange(snapshot, fleet.building, blocks)
   expect names(snapshot, wall, :section) == ["c", "b", "a", "def"]
   expect wall.path_to(snapshot, :rack, 0) == ["#1 rack=north/r1/k2 + feed=f2", "north", "r1", "k2"]
   expect wall.path_to(snapshot, :rack, 2) == ["rest of north", "r1", "k1"]
@@ -79,9 +88,10 @@ test "at every level, each machine is in one group, which is counted correctly" 
   choices: List<u8>,
 ) {
   snapshot = fleet_of([first] + others)
-  explanations = choices.map(choice => Condition { first: Int(choice) % snapshot.features.size })
-  wall = Wall.arrange(snapshot, grouping, explanations)
-  homes = snapshot.machines.map(machine => section_for(machine, explanations, grouping))
+  blocks =
+    blocks_for(choices.map(choice => Condition { first: Int(choice) % snapshot.features.size }))
+  wall = Wall.arrange(snapshot, grouping, blocks)
+  homes = snapshot.machines.map(machine => section_for(machine, blocks, grouping))
   for id in 0..snapshot.machines.size {
     expect wall.order[wall.positions[id]] == id and wall.section_at(wall.positions[id]) == homes[id]
   }
@@ -117,12 +127,10 @@ fn is_more_alarming(one: Tally, other: Tally) -> Bool? {
   if lead == 0 { none } else { lead > 0 }
 }
 
-fn expect_true_order(snapshot: Fleet, grouping: Grouping, explanations: [Condition]) {
-  wall = Wall.arrange(snapshot, grouping, explanations)
+fn expect_true_order(snapshot: Fleet, grouping: Grouping, blocks: [Block]) {
+  wall = Wall.arrange(snapshot, grouping, blocks)
   tallies = wall.sections.map(section => {
-    plain_tally(
-      snapshot.machines.filter(each => section_for(each, explanations, grouping) == section)
-    )
+    plain_tally(snapshot.machines.filter(each => section_for(each, blocks, grouping) == section))
   })
 
   for later in 0..tallies.size {
@@ -159,7 +167,9 @@ test "the blocks come first, and then the groups that most need a look" (
     features = choices.first_items(2).map(choice => Int(choice) % snapshot.features.size)
     for grouping in 0..snapshot.attributes.size {
       expect_true_order(snapshot, grouping, [])
-      expect_true_order(snapshot, grouping, features.map(each => Condition { first: each }))
+      expect_true_order(snapshot, grouping, blocks_for(features.map(each => Condition {
+        first: each,
+      })))
     }
   }
 }
