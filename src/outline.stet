@@ -1,14 +1,49 @@
-// The blocks that have been made so far.
-import ./block { Block }
+// The blocks that have been made so far, and which machines are being ranked.
+import ./block { Block, BlockId, owner_of }
+import ./fleet { Machine }
 import ./suspect { Condition }
 
-pub type Outline { pub readonly blocks: List<Block> = [] }
+pub type Outline {
+  pub readonly blocks: List<Block> = [],
+  // The block whose own machines are ranked, or none for the leftovers.
+  pub readonly ranked: BlockId? = none,
+}
+  claim if @ranked is some(id) { id < @blocks.size }
 
 pub fn Outline.new() -> Outline { Outline {} }
 
-// Returns this outline with a new block, for the leftovers that meet the condition.
-pub fn Outline.after_choice(self, condition: Condition) -> Outline {
-  claim result.blocks == @blocks + [Block { number: @blocks.size + 1, condition }]
+pub fn Outline.ranked_block(self) -> read Block? { @blocks[try @ranked] }
 
-  Outline { blocks: @blocks + [Block { number: @blocks.size + 1, condition }] }
+// Turns the ranking to the block that owns this machine, or to the leftovers.
+pub fn Outline.turned_to(self, machine: Machine) -> Outline {
+  claim result.blocks == @blocks and result.ranked == owner_of(machine, @blocks)
+
+  Outline { ..self, ranked: owner_of(machine, @blocks) }
+}
+
+// Turns the ranking to the nearest block around the ranked one, or else to the leftovers.
+pub fn Outline.turned_outward(self) -> Outline {
+  claim result.blocks == @blocks
+
+  inner = @ranked_block() else return self
+  ranked = @blocks.find_where(each => each.number != inner.number and each.includes(inner))
+  Outline { ..self, ranked }
+}
+
+// Adds a block for the ranked machines that meet the condition. It goes just before the ranked
+// block, so that it's only offered the machines that no earlier block owns.
+pub fn Outline.after_choice(self, condition: Condition) -> Outline {
+  var blocks = copy @blocks
+  blocks.insert(@ranked else @blocks.size, @next_block(condition))
+  Outline { blocks, ranked: @ranked.map(id => id + 1) }
+}
+
+fn Outline.next_block(self, condition: Condition) -> Block {
+  outer = @ranked_block() else return Block { number: @next_number([]), condition }
+  inherited = outer.inherited + [outer.condition]
+  Block { number: @next_number(outer.number), condition, inherited }
+}
+
+fn Outline.next_number(self, outer: [Size]) -> List<Size> {
+  outer + [@blocks.count(each => each.is_directly_inside(outer)) + 1]
 }

@@ -4,10 +4,10 @@ import ./demo
 import ./fleet { Machine }
 import ./looks
 import ./partition { Span }
+import ./plain_outline { meets }
 import ./samples { Cluster, Server, fleet_of, fleet_of_clusters, plain_tally }
 import ./screens
 import ./snapshot
-import ./suspect { Condition }
 import ./wall { Level }
 
 // The demo, with 12,000 machines.
@@ -495,10 +495,6 @@ fn expect_true_details(state: App, lines: [Str]) {
     expect cut_out(lines[3 + 2 * at], 0, wall_columns)
       == "{plain_tally(sharing).sick_percent()}  {three_counts(sharing)}"
   }
-}
-
-fn meets(machine: Machine, condition: Condition) -> Bool {
-  Set.of(machine.features).has_all(Set.of([condition.first, condition.second else condition.first]))
 }
 
 fn panel_row(machines: [Machine]) -> Text {

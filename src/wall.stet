@@ -281,6 +281,8 @@ pub proof fn a_block_has_exactly_its_machines(wall: Wall, owner: BlockId, id: Ma
 
 fn Wall.section_name(self, snapshot: Fleet, section: Section) -> Text {
   match section {
+    :block(owner) if @blocks[owner].has_inner(@blocks) =>
+      "rest of {@blocks[owner].describe(snapshot)}"
     :block(owner) => @blocks[owner].describe(snapshot)
     :leftovers(feature) if @blocks.is_empty() => snapshot.full_name(feature)
     :leftovers(feature) => "rest of {snapshot.full_name(feature)}"

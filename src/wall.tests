@@ -1,4 +1,3 @@
-import ./outline { Outline }
 import ./samples { Cluster, Grouping, Server, fleet_of, fleet_of_clusters, plain_tally }
 import ./snapshot as reader
 import ./suspect { Condition }
@@ -22,9 +21,7 @@ fn names(snapshot: Fleet, wall: Wall, level: Level) -> List<Text> {
 }
 
 fn blocks_for(conditions: [Condition]) -> List<Block> {
-  var made = Outline.new()
-  for condition in conditions { made = made.after_choice(condition) }
-  made.blocks
+  List.filled_by(conditions.size, at => Block { number: [at + 1], condition: conditions[at] })
 }
 
 test "by building, the wall is in order of location" {
