@@ -1,4 +1,5 @@
 // What the engineer is looking at, and what they can do to it.
+import ./block { owner_of }
 import ./fleet { AttributeId, Fleet, Machine, MachineId }
 import ./flight { Flight }
 import ./health { Tally }
@@ -129,6 +130,29 @@ pub fn App.group_by(edit self, attribute: AttributeId) {
   claim @inquiry == old @inquiry and @history == old @history and @grouping == attribute
 
   @rearrange(@inquiry, attribute)
+}
+
+// Ranks the own machines of the selected machine's block, or the leftovers if it's one of those.
+pub fn App.look_inside(edit self) {
+  claim @inquiry.outline.ranked == owner_of(@machine(), @wall.blocks)
+  claim identical(self, App { ..old self, inquiry: @inquiry })
+
+  @turn_ranking(@inquiry.outline.turned_to(@machine()))
+}
+
+pub fn App.look_outward(edit self) {
+  claim @inquiry.outline == (old @inquiry).outline.turned_outward()
+  claim identical(self, App { ..old self, inquiry: @inquiry })
+
+  @turn_ranking(@inquiry.outline.turned_outward())
+}
+
+fn App.turn_ranking(edit self, take outline: Outline) {
+  proved require outline.blocks == @inquiry.outline.blocks
+  claim @inquiry.outline == old outline
+  claim identical(self, App { ..old self, inquiry: @inquiry })
+
+  if outline.ranked != @inquiry.outline.ranked { @inquiry = Inquiry.new(@snapshot.value, outline) }
 }
 
 // Accepts the suspect at this place in the ranking, if there is one.

@@ -25,6 +25,10 @@ pub fn Tally.reported(self) -> Size { @healthy + @sick }
 
 pub fn Tally.total(self) -> Size { @healthy + @sick + @silent }
 
+pub fn Tally.plus(self, more: Tally) -> Tally {
+  Tally { healthy: @healthy + more.healthy, sick: @sick + more.sick, silent: @silent + more.silent }
+}
+
 pub fn Tally.without(self, part: Tally) -> Tally {
   Tally { healthy: @healthy - part.healthy, sick: @sick - part.sick, silent: @silent - part.silent }
 }

@@ -18,24 +18,35 @@ const heading = Style { bold: true, underline: true }
 const dim = Style { dim: true }
 
 pub fn show(snapshot: Fleet, inquiry: Inquiry) {
-  ui.label("Suspects", style: heading)
+  if inquiry.outline.ranked_block() is some(ranked) {
+    // This wraps, since the start of a block's number is the number of another.
+    ui.text("Suspects in {ranked.label()}", style: heading)
+  } else {
+    ui.label("Suspects", style: heading)
+  }
+
   if inquiry.suspects.is_empty() {
-    ui.text(why_no_suspects(inquiry.leftovers))
+    ui.text(why_no_suspects(inquiry.ranked_tally()))
   } else {
     column_titles()
   }
 
   // Each ranking is shown from its top, since that's where its best suspect is.
-  if ui.has_changed("outline", "{inquiry.outline.blocks.size}") { ui.scroll_to(scroll_name, 0) }
+  if ui.has_changed("ranking", ranking_key(inquiry)) { ui.scroll_to(scroll_name, 0) }
   ui.scroll(scroll_name, () => {
     for at, each in inquiry.suspects { entry(snapshot, "{at + 1}", each.condition, each.matching) }
     if not inquiry.outline.blocks.is_empty() { explained(snapshot, inquiry) }
   })
 }
 
-fn why_no_suspects(leftovers: Tally) -> Str {
-  if leftovers.sick == 0 { return "There's no sick machine to explain." }
-  if leftovers.healthy == 0 { return "There's no healthy machine to compare with." }
+// This changes with each choice, and whenever the ranking turns to other machines.
+fn ranking_key(inquiry: Inquiry) -> Text {
+  "{inquiry.outline.blocks.size} {inquiry.outline.ranked_block()?.label() else ""}"
+}
+
+fn why_no_suspects(ranked: Tally) -> Str {
+  if ranked.sick == 0 { return "There's no sick machine to explain." }
+  if ranked.healthy == 0 { return "There's no healthy machine to compare with." }
   "Nothing separates the sick from the healthy better than luck would."
 }
 
@@ -43,12 +54,22 @@ fn explained(snapshot: Fleet, inquiry: Inquiry) {
   ui.label("")
   ui.label("Explained", style: heading)
   column_titles()
-  for id, each in inquiry.outline.blocks {
-    entry(snapshot, each.label(), each.condition, inquiry.owned[id])
-  }
-
+  blocks_inside([], snapshot, inquiry)
   ui.label("Leftovers")
   counts(inquiry.leftovers)
+}
+
+// Lists the blocks that are directly inside this number, each followed by its own inner blocks.
+fn blocks_inside(outer: [Size], snapshot: Fleet, inquiry: Inquiry) {
+  blocks = inquiry.outline.blocks
+  for id, each in blocks {
+    if not each.is_directly_inside(outer) { continue }
+    entry(snapshot, each.label(), each.condition, inquiry.included[id])
+    if not each.has_inner(blocks) { continue }
+    blocks_inside(each.number, snapshot, inquiry)
+    ui.text("Rest of {each.label()}")
+    counts(inquiry.owned[id])
+  }
 }
 
 fn column_titles() {

@@ -10,12 +10,15 @@ pub type Command =
   | zoom_out
   | regroup
   | explain(place: Size)
+  | look_inside
+  | look_outward
   | undo
   | scroll_suspects(rows: Int)
   | help
   | quit
 
-pub const reminder = "arrows move  +/- zoom  1-9 explain  u undo  g group  n sick  ? help  q quit"
+pub const reminder =
+  "arrows  +/- zoom  1-9 explain  i inside  u undo  g group  n sick  ? help  q quit"
 
 pub const help: List<(Text, Text)> = [
   ("arrows, h j k l", "move between tiles"),
@@ -25,6 +28,8 @@ pub const help: List<(Text, Text)> = [
   ("n N", "select the next or previous sick machine"),
   ("g", "group the wall by an attribute"),
   ("1 to 9", "gather that suspect's machines into a block"),
+  ("i", "rank inside the selected machine's block"),
+  ("o", "rank one block further out, or the leftovers"),
   ("u", "undo the last explanation"),
   ("[ ]", "scroll the suspects"),
   ("q", "quit"),
@@ -53,6 +58,8 @@ table command_for_key(key: Key) -> Command? {
   :enter or :char('+') or :char('=')  => :zoom_in
   :escape or :backspace or :char('-') => :zoom_out
   :char('g')                          => :regroup
+  :char('i')                          => :look_inside
+  :char('o')                          => :look_outward
   :char('u')                          => :undo
   :char('[')                          => :scroll_suspects(-2)
   :char(']')                          => :scroll_suspects(2)

@@ -73,6 +73,8 @@ fn obey(edit app: App, command: Command, page: Page) {
     :zoom_out => app.zoom_out()
     :regroup => app.dialog = :grouping(app.grouping)
     :explain(place) => app.explain(place)
+    :look_inside => app.look_inside()
+    :look_outward => app.look_outward()
     :undo => app.undo()
     :scroll_suspects(rows) => ui.scroll_by(inquiry_view.scroll_name, rows)
     :help => app.dialog = :help

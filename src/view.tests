@@ -6,19 +6,12 @@ import ./looks
 import ./partition { Span }
 import ./plain_outline { meets }
 import ./samples { Cluster, Server, fleet_of, fleet_of_clusters, plain_tally }
-import ./screens
+import ./screens { cut_out, render }
 import ./snapshot
 import ./wall { Level }
 
 // The demo, with 12,000 machines.
 fn small_demo() -> App { App.new(snapshot.parse(demo.snapshot(3))) }
-
-fn render(edit session: ui.Session, edit state: App) -> Text {
-  frame =
-    session.render((edit provider) => with ui.View = edit provider { show(edit state, :marks) })
-
-  frame.text()
-}
 
 // Returns each frame until nothing is moving.
 fn frames(edit session: ui.Session, edit state: App) -> List<Text> {
@@ -460,10 +453,6 @@ test "zooming stops at just the levels that divide a group, whichever of them do
 // This screen is large enough that only a tile's heading may have to leave out a count.
 const wall_columns = 120
 const large_screen = (wall_columns + inquiry_view.width, 70)
-
-fn cut_out(line: Str, from: Size, to: Size) -> Text {
-  line.pad_end(to).char_list()[from..to].map(char => "{char}").join("").trim()
-}
 
 fn three_counts(machines: [Machine]) -> Text {
   counted = plain_tally(machines)

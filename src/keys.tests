@@ -1,0 +1,157 @@
+// What the keys for inner blocks do, as read from the screen.
+import extra/term_ui as ui
+import ./app { App }
+import ./fleet { Fleet }
+import ./inquiry_view
+import ./screens
+import ./snapshot
+
+// A kernel with a card is the best suspect, and it takes a third attribute to narrow that down.
+fn three_way_fault() -> Fleet {
+  var text = "machine,health,building,row,rack,kernel,nic,version,disk\n", serial = 0
+  for (values, sick, healthy, silent) in [
+    ("new,x,v2,ok", 200, 100, 3),
+    ("new,x,v2,bad", 30, 0, 0),
+    ("new,x,v1,ok", 0, 400, 5),
+    ("new,x,v1,bad", 10, 0, 0),
+    ("old,y,v1,bad", 20, 5, 1),
+    ("new,y,v2,ok", 0, 2000, 0),
+    ("old,x,v2,ok", 0, 2000, 0),
+    ("old,y,v1,ok", 0, 2000, 0),
+  ] {
+    for (word, count) in [("sick", sick), ("healthy", healthy), ("silent", silent)] {
+      for _ in 0..count {
+        text.add("m{serial},{word},b,r,k,{values}\n")
+        serial += 1
+      }
+    }
+  }
+
+  snapshot.parse(text) catch problem { panic("{problem}") }
+}
+
+// There's room for each tile's whole name, and for the whole panel.
+const roomy = (200, 50)
+
+// Returns the screen's lines after these keys, once the specks have landed.
+fn lines_after(keys: Str, size: (Int, Int) = roomy) -> List<Text> {
+  var state = App.new(three_way_fault()), session = ui.Session.new(size)
+  _ = screens.render(edit session, edit state)
+  session.send_keys(keys)
+  screens.at_rest(edit session, edit state).lines().map(line => copy line)
+}
+
+// Returns the panel's rows, with each entry's counts after its name, as sick/healthy/silent.
+fn panel_after(keys: Str) -> List<Text> {
+  var rows = List<Text>()
+  for line in lines_after(keys)[1..roomy.1 - 3] {
+    row = screens.cut_out(line, roomy.0 - inquiry_view.width, roomy.0)
+    match row.words().list() {
+      [] | ["rate", ..] => {}
+      [rate, sick, healthy, silent] if rate.ends_with("%") =>
+        rows[rows.size - 1].add(" {sick}/{healthy}/{silent}")
+      else => rows.push(row)
+    }
+  }
+
+  rows
+}
+
+// Returns the screen without the panel.
+fn wall_after(keys: Str) -> List<Text> {
+  lines_after(keys).map(line => screens.cut_out(line, 0, roomy.0 - inquiry_view.width))
+}
+
+// Returns the selected tile's name and counts, from the line below the wall.
+fn tile_in(lines: [Text]) -> Text {
+  (name, some(counts)) = lines[lines.size - 3].cut_text("  ") else panic("it has no counts")
+  words = counts.words().list()
+  "{name} {words[0]}/{words[2]}/{words[4]}"
+}
+
+// Returns the selected machine's name, and its tile.
+fn selection_after(keys: Str) -> (Text, Text) {
+  lines = lines_after(keys)
+  (lines[lines.size - 2].words().list()[1], tile_in(lines))
+}
+
+const home = "\x1b[H"
+const end = "\x1b[F"
+
+// Visits each tile in turn, and checks that the wall has a heading with its name.
+fn tiles_after(keys: Str) -> List<Text> {
+  var tiles = List<Text>()
+  loop {
+    lines = lines_after(keys + home + "l".repeat(tiles.size))
+    tile = tile_in(lines)
+    if tiles.has(tile) { return tiles }
+    expect lines[1..lines.size - 3].any(line => line.contains(tile.cut_last(' ').0))
+    tiles.push(tile)
+  }
+}
+
+const no_sick: List<Text> = ["Suspects", "There's no sick machine to", "explain."]
+
+test "i ranks a block's machines and o the leftovers, and neither changes the wall" {
+  expect tiles_after("11")
+    == ["#1 kernel=new + nic=x 240/500/8", "#2 disk=bad 20/5/1", "rest of b 0/6,000/0"]
+  explained: List<Text> = [
+    "Explained",
+    "#1 kernel=new + nic=x 240/500/8",
+    "#2 disk=bad 20/5/1",
+    "Leftovers 0/6,000/0",
+  ]
+  inside: List<Text> = ["Suspects in #1", "1 version=v2 230/100/3", "2 disk=bad 40/0/0"]
+  expect panel_after("11i") == inside + explained
+  expect panel_after("11io") == no_sick + explained
+  expect wall_after("11i") == wall_after("11") and lines_after("11io") == lines_after("11")
+  expect wall_after("11+ni") == wall_after("11+n") and lines_after("11+nio") == lines_after("11+n")
+}
+
+test "choosing inside a block makes an inner block, and the rest of the block is ranked" {
+  expect tiles_after("11i1") == [
+    "#1.1 version=v2 230/100/3",
+    "rest of #1 kernel=new + nic=x 10/400/5",
+    "#2 disk=bad 20/5/1",
+    "rest of b 0/6,000/0",
+  ]
+
+  expect panel_after("11i1") == [
+    "Suspects in #1",
+    "1 disk=bad 10/0/0",
+    "Explained",
+    "#1 kernel=new + nic=x 240/500/8",
+    "#1.1 version=v2 230/100/3",
+    "Rest of #1 10/400/5",
+    "#2 disk=bad 20/5/1",
+    "Leftovers 0/6,000/0",
+  ]
+
+  expect selection_after("11i1") == ("m0", "#1.1 version=v2 230/100/3")
+}
+
+test "an inner choice zooms out and goes back to buildings" {
+  expect lines_after("11i" + "gjjjjj\r+" + "1") == lines_after("11i1")
+}
+
+test "moving, zooming and regrouping don't change what's ranked" {
+  for moves in [end, "{end}+", "{end}+gjjjjj\r"] {
+    expect panel_after("11i{moves}") == panel_after("11i")
+  }
+
+  expect lines_after("11i{end}+gjjjjj\r")[0].ends_with("by version")
+  expect panel_after("11i{end}+gjjjjj\ri") == panel_after("11")
+}
+
+test "with no block, i and o do nothing, and they aren't steps to undo" {
+  expect lines_after(each("i", "o", "1iu", "1ioiu")) == lines_after("")
+}
+
+test "on 80 columns, the bottom line is whole and the help has the keys for blocks" {
+  expect lines_after("", (80, 24))[23] == reminder and reminder.contains("  i inside  ")
+  shown = lines_after("?", (80, 24))
+  for key in ["i", "o"] { expect help.any(((name, _)) => name == key) }
+  for (key, meaning) in help {
+    expect shown.any(line => line.contains(key.pad_end(20) + meaning))
+  }
+}
