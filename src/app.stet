@@ -169,6 +169,18 @@ pub fn App.explain(edit self, place: Size) {
   @step_to(@inquiry.outline.after_choice(chosen.condition))
 }
 
+// Lets the ranked block's own machines go, if it has an inner block.
+pub fn App.release(edit self) {
+  claim @selected == old @selected
+  claim if (old @inquiry).outline.after_release() is some(released) {
+    @inquiry.outline == released and @is_one_step_after(old self)
+  } else {
+    identical(self, old self)
+  }
+
+  if @inquiry.outline.after_release() is some(released) { @step_to(released) }
+}
+
 pub fn App.undo(edit self) {
   claim @selected == old @selected
   claim if (old @history).is_empty() {

@@ -13,11 +13,13 @@ pub data Block {
   condition: Condition,
   // The conditions of the blocks around it.
   inherited: List<Condition> = [],
+  // A released block keeps its inner blocks, and owns no machine.
+  is_released: Bool = false,
 }
 
 // Returns whether this block owns the machine, unless an earlier one does.
 pub fn Block.accepts(self, machine: Machine) -> Bool {
-  @condition.matches(machine) and @inherited.all(each => each.matches(machine))
+  not @is_released and @condition.matches(machine) and @inherited.all(each => each.matches(machine))
 }
 
 // Returns the block that owns a machine, or none if it's a leftover.

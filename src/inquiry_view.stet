@@ -39,7 +39,7 @@ pub fn show(snapshot: Fleet, inquiry: Inquiry) {
   })
 }
 
-// This changes with each choice, and whenever the ranking turns to other machines.
+// This changes with each choice, and whenever the ranking turns elsewhere, as after a release.
 fn ranking_key(inquiry: Inquiry) -> Text {
   "{inquiry.outline.blocks.size} {inquiry.outline.ranked_block()?.label() else ""}"
 }
@@ -67,8 +67,12 @@ fn blocks_inside(outer: [Size], snapshot: Fleet, inquiry: Inquiry) {
     entry(snapshot, each.label(), each.condition, inquiry.included[id])
     if not each.has_inner(blocks) { continue }
     blocks_inside(each.number, snapshot, inquiry)
-    ui.text("Rest of {each.label()}")
-    counts(inquiry.owned[id])
+    if each.is_released {
+      ui.text("Rest of {each.label()} released")
+    } else {
+      ui.text("Rest of {each.label()}")
+      counts(inquiry.owned[id])
+    }
   }
 }
 

@@ -12,6 +12,7 @@ pub type Command =
   | explain(place: Size)
   | look_inside
   | look_outward
+  | release
   | undo
   | scroll_suspects(rows: Int)
   | help
@@ -30,7 +31,8 @@ pub const help: List<(Text, Text)> = [
   ("1 to 9", "gather that suspect's machines into a block"),
   ("i", "rank inside the selected machine's block"),
   ("o", "rank one block further out, or the leftovers"),
-  ("u", "undo the last explanation"),
+  ("x", "release the ranked block, keeping its inner ones"),
+  ("u", "undo the last choice or release"),
   ("[ ]", "scroll the suspects"),
   ("q", "quit"),
 ]
@@ -60,6 +62,7 @@ table command_for_key(key: Key) -> Command? {
   :char('g')                          => :regroup
   :char('i')                          => :look_inside
   :char('o')                          => :look_outward
+  :char('x')                          => :release
   :char('u')                          => :undo
   :char('[')                          => :scroll_suspects(-2)
   :char(']')                          => :scroll_suspects(2)

@@ -130,7 +130,8 @@ test "choosing inside a block makes an inner block, and the rest of the block is
   expect selection_after("11i1") == ("m0", "#1.1 version=v2 230/100/3")
 }
 
-test "an inner choice zooms out and goes back to buildings" {
+test "an inner choice or a release zooms out and goes back to buildings" {
+  expect lines_after("11i1" + "gjjjjj\r+" + "x") == lines_after("11i1x")
   expect lines_after("11i" + "gjjjjj\r+" + "1") == lines_after("11i1")
 }
 
@@ -143,14 +144,69 @@ test "moving, zooming and regrouping don't change what's ranked" {
   expect panel_after("11i{end}+gjjjjj\ri") == panel_after("11")
 }
 
-test "with no block, i and o do nothing, and they aren't steps to undo" {
-  expect lines_after(each("i", "o", "1iu", "1ioiu")) == lines_after("")
+test "releasing a block lets its own machines go to a later block, or the leftovers" {
+  expect tiles_after("11i1x")
+    == ["#1.1 version=v2 230/100/3", "#2 disk=bad 30/5/1", "rest of b 0/6,400/5"]
+  expect panel_after("11i1x")
+    == no_sick + [
+      "Explained",
+      "#1 kernel=new + nic=x 230/100/3",
+      "#1.1 version=v2 230/100/3",
+      "Rest of #1 released",
+      "#2 disk=bad 30/5/1",
+      "Leftovers 0/6,400/5",
+    ]
+
+  expect lines_after("11i1x")[0].starts_with("6,774 machines  260 sick  6,505 healthy  9 silent")
+}
+
+test "u takes back each choice or release, and shows the ranking that it was made from" {
+  expect lines_after("11i1xu") == lines_after("11i1")
+  expect lines_after("11i1xuu") == lines_after("11i")
+  expect panel_after("11i1xuuu") == [
+    "Suspects",
+    "1 disk=bad 20/5/1",
+    "Explained",
+    "#1 kernel=new + nic=x 240/500/8",
+    "Leftovers 20/6,005/1",
+  ]
+
+  expect tiles_after("11i1xuuu") == ["#1 kernel=new + nic=x 240/500/8", "rest of b 20/6,005/1"]
+}
+
+test "releasing an inner block gives its own machines back to the block around it" {
+  expect panel_after("11i1i")[..3] == ["Suspects in #1.1", "1 disk=bad 30/0/0", "Explained"]
+  rest = "rest of #1 kernel=new + nic=x 210/500/8"
+  expect tiles_after("11i1i1x")
+    == ["#1.1.1 disk=bad 30/0/0", rest, "#2 disk=bad 20/5/1", "rest of b 0/6,000/0"]
+  expect panel_after("11i1i1x")[..4]
+    == ["Suspects in #1", "1 version=v2 200/100/3", "2 disk=bad 10/0/0", "Explained"]
+  expect selection_after("11i1i1x") == ("m0", rest)
+}
+
+test "turning outward passes over a released block, whose suspect can be chosen again" {
+  expect panel_after("11i1xi1")[0] == "Suspects in #1.1"
+    and panel_after("11i1xi1o")[0] == "Suspects"
+  expect tiles_after("11i1xi1x")
+    == ["#1.1.1 disk=bad 30/0/0", "#2 disk=bad 30/5/1", "rest of b 200/6,500/8"]
+  expect selection_after("11i1xi1x") == ("m0", "rest of b 200/6,500/8")
+  expect panel_after("11i1xi1x")[..2] == ["Suspects", "1 kernel=new + nic=x 200/500/8"]
+  expect selection_after("11i1xi1x1") == ("m0", "#3 kernel=new + nic=x 200/500/8")
+}
+
+test "with no block, i, o and x do nothing, and i and o aren't steps to undo" {
+  expect lines_after(each("i", "o", "x", "1iu", "1ioiu", "1ixu")) == lines_after("")
+}
+
+test "x does nothing in the leftovers, or in a block with no inner block" {
+  before = each("1i", "1i+", "11i1o", "11i1o+")
+  expect lines_after("{before}x") == lines_after(before)
 }
 
 test "on 80 columns, the bottom line is whole and the help has the keys for blocks" {
   expect lines_after("", (80, 24))[23] == reminder and reminder.contains("  i inside  ")
   shown = lines_after("?", (80, 24))
-  for key in ["i", "o"] { expect help.any(((name, _)) => name == key) }
+  for key in ["i", "o", "x"] { expect help.any(((name, _)) => name == key) }
   for (key, meaning) in help {
     expect shown.any(line => line.contains(key.pad_end(20) + meaning))
   }

@@ -8,7 +8,7 @@ pub type Outline {
   // The block whose own machines are ranked, or none for the leftovers.
   pub readonly ranked: BlockId? = none,
 }
-  claim if @ranked is some(id) { id < @blocks.size }
+  claim if @ranked is some(id) { id < @blocks.size and not @blocks[id].is_released }
 
 pub fn Outline.new() -> Outline { Outline {} }
 
@@ -21,13 +21,20 @@ pub fn Outline.turned_to(self, machine: Machine) -> Outline {
   Outline { ..self, ranked: owner_of(machine, @blocks) }
 }
 
-// Turns the ranking to the nearest block around the ranked one, or else to the leftovers.
+// Turns the ranking to the nearest block around the ranked one that isn't released, or else to the
+// leftovers.
 pub fn Outline.turned_outward(self) -> Outline {
   claim result.blocks == @blocks
 
   inner = @ranked_block() else return self
-  ranked = @blocks.find_where(each => each.number != inner.number and each.includes(inner))
-  Outline { ..self, ranked }
+  Outline { ..self, ranked: nearest_around(inner, @blocks) }
+}
+
+// Each block follows its inner blocks, so the first that's around this one is the nearest.
+fn nearest_around(inner: Block, blocks: [Block]) -> BlockId? {
+  blocks.find_where(
+    each => each.number != inner.number and each.includes(inner) and not each.is_released
+  )
 }
 
 // Adds a block for the ranked machines that meet the condition. It goes just before the ranked
@@ -46,4 +53,14 @@ fn Outline.next_block(self, condition: Condition) -> Block {
 
 fn Outline.next_number(self, outer: [Size]) -> List<Size> {
   outer + [@blocks.count(each => each.is_directly_inside(outer)) + 1]
+}
+
+// Releases the ranked block, and turns the ranking outward. Returns none if the leftovers are
+// ranked, or a block with no inner block.
+pub fn Outline.after_release(self) -> Outline? {
+  id = try @ranked
+  if not @blocks[id].has_inner(@blocks) { return none }
+  var blocks = copy @blocks
+  blocks[id].is_released = true
+  Outline { blocks, ranked: nearest_around(@blocks[id], blocks) }
 }

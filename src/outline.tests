@@ -39,7 +39,7 @@ fn expect_same_wall(outline: Outline, plain: PlainOutline, snapshot: Fleet) {
 }
 
 // Each action comes with a byte, which picks one of the 32 machines and one of its 8 features.
-type Action = look_at | look_outward | choose | go_deeper
+type Action = look_at | look_outward | choose | go_deeper | release
 
 test "the blocks are those of a plain tree, and a step only moves the ranked machines" (
   actions: List<(Action, u8)>,
@@ -62,6 +62,10 @@ test "the blocks are those of a plain tree, and a step only moves the ranked mac
       :choose => {
         outline = outline.after_choice(condition)
         plain.choose(condition)
+      }
+      :release => {
+        outline = outline.after_release() else outline
+        plain.release()
       }
       :go_deeper => {
         outline = outline.after_choice(condition).turned_to(machine)

@@ -6,7 +6,7 @@ import ./suspect { Condition }
 // A block's number, such as [1, 2] for #1.2. The empty one stands for the leftovers.
 pub type Number = List<Size>
 
-pub data Node { condition: Condition, inner: List<Node> = [] }
+pub data Node { condition: Condition, inner: List<Node> = [], is_released: Bool = false }
 
 pub data PlainOutline { outermost: List<Node> = [], ranked: Number = [] }
 
@@ -24,9 +24,12 @@ pub fn label_of(number: [Size]) -> Text {
 }
 
 // A machine enters the first block whose attributes it has, and stays if no inner block takes it.
+// But it leaves a released block, and tries the ones after that.
 fn home_among(nodes: [Node], machine: Machine) -> Number {
   for at, node in nodes {
-    if meets(machine, node.condition) { return [at + 1] + home_among(node.inner, machine) }
+    if not meets(machine, node.condition) { continue }
+    inside = home_among(node.inner, machine)
+    if not inside.is_empty() or not node.is_released { return [at + 1] + inside }
   }
 
   []
@@ -36,18 +39,33 @@ pub fn PlainOutline.home_of(self, machine: Machine) -> Number { home_among(@oute
 
 pub fn PlainOutline.look_at(edit self, machine: Machine) { @ranked = @home_of(machine) }
 
-pub fn PlainOutline.look_outward(edit self) { _ = @ranked.pop() }
+fn node_at(nodes: [Node], number: [Size]) -> read Node {
+  node = nodes[number[0] - 1]
+  if number.size == 1 { node } else { node_at(node.inner, number[1..]) }
+}
 
-fn add_inside(edit nodes: List<Node>, number: [Size], condition: Condition) {
-  if number.is_empty() {
-    nodes.push(Node { condition })
-  } else {
-    add_inside(edit nodes[number[0] - 1].inner, number[1..], condition)
-  }
+fn change_at(edit nodes: List<Node>, number: [Size], change: fn(edit Node)) {
+  edit node = nodes[number[0] - 1]
+  if number.size == 1 { change(edit node) } else { change_at(edit node.inner, number[1..], change) }
+}
+
+pub fn PlainOutline.look_outward(edit self) {
+  _ = @ranked.pop()
+  while not @ranked.is_empty() and node_at(@outermost, @ranked).is_released { _ = @ranked.pop() }
 }
 
 pub fn PlainOutline.choose(edit self, condition: Condition) {
-  add_inside(edit @outermost, @ranked, condition)
+  if @ranked.is_empty() {
+    @outermost.push(Node { condition })
+  } else {
+    change_at(edit @outermost, @ranked, (edit node) => node.inner.push(Node { condition }))
+  }
+}
+
+pub fn PlainOutline.release(edit self) {
+  if @ranked.is_empty() or node_at(@outermost, @ranked).inner.is_empty() { return }
+  change_at(edit @outermost, @ranked, (edit node) => { node.is_released = true })
+  @look_outward()
 }
 
 fn tiles_among(nodes: [Node], outer: Number, snapshot: Fleet) -> List<(Number, Text)> {
@@ -56,6 +74,7 @@ fn tiles_among(nodes: [Node], outer: Number, snapshot: Fleet) -> List<(Number, T
     number: Number = outer + [at + 1]
     name = "{label_of(number)} {node.condition.describe(snapshot)}"
     tiles += tiles_among(node.inner, number, snapshot)
+    if node.is_released { continue }
     tiles.push((number, if node.inner.is_empty() { name } else { "rest of {name}" }))
   }
 

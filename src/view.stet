@@ -75,6 +75,7 @@ fn obey(edit app: App, command: Command, page: Page) {
     :explain(place) => app.explain(place)
     :look_inside => app.look_inside()
     :look_outward => app.look_outward()
+    :release => app.release()
     :undo => app.undo()
     :scroll_suspects(rows) => ui.scroll_by(inquiry_view.scroll_name, rows)
     :help => app.dialog = :help
