@@ -1,4 +1,5 @@
 import csv
+import ./outline { Outline }
 import ./snapshot as reader
 
 // Returns a fleet whose only suspect has `odd` in both its attribute and its value.
@@ -44,4 +45,20 @@ test "a suspect reads as it does elsewhere, with any mix of text and line ending
   })
 
   expect_entries_as_elsewhere(odd.join(""))
+}
+
+test "however deep a block is, the panel has its whole number" {
+  snapshot = fleet_with("")
+  first = snapshot.machines[0]
+  condition = Condition { first: first.features[3] }
+  var deep = Outline.new()
+  for _ in 0..20 { deep = deep.after_choice(condition).turned_to(first) }
+  inquiry = Inquiry.new(snapshot, deep.turned_outward())
+
+  var session = ui.Session.new((width, 200))
+  panel =
+    session.render((edit provider) => with ui.View = edit provider { show(snapshot, inquiry) })
+  letters = panel.text().words().list().join("")
+  number = "#1" + ".1".repeat(18)
+  expect letters.starts_with("Suspectsin{number}There's") and letters.contains("Restof{number}-")
 }

@@ -203,6 +203,18 @@ test "x does nothing in the leftovers, or in a block with no inner block" {
   expect lines_after("{before}x") == lines_after(before)
 }
 
+test "each new ranking is shown from its top, and one that stays isn't scrolled" {
+  short = (80, 10)
+  for (before, key) in [("11", "i"), ("11i", "o"), ("11i", "1"), ("11i1", "x"), ("11i1x", "u")] {
+    expect lines_after("{before}]]", short) != lines_after(before, short)
+    expect lines_after("{before}]]{key}", short) == lines_after(before + key, short)
+  }
+
+  for (before, key) in [("11i]]", "i"), ("11i]]", "x"), ("11]]", "o")] {
+    expect lines_after(before + key, short) == lines_after(before, short)
+  }
+}
+
 test "on 80 columns, the bottom line is whole and the help has the keys for blocks" {
   expect lines_after("", (80, 24))[23] == reminder and reminder.contains("  i inside  ")
   shown = lines_after("?", (80, 24))

@@ -8,7 +8,12 @@ pub type Number = List<Size>
 
 pub data Node { condition: Condition, inner: List<Node> = [], is_released: Bool = false }
 
-pub data PlainOutline { outermost: List<Node> = [], ranked: Number = [] }
+pub data PlainOutline {
+  outermost: List<Node> = [],
+  ranked: Number = [],
+  // The first two fields, as they were before each choice or release.
+  earlier: List<(List<Node>, Number)> = [],
+}
 
 pub fn meets(machine: Machine, condition: Condition) -> Bool {
   Set.of(machine.features).has_all(Set.of([condition.first, condition.second else condition.first]))
@@ -37,6 +42,10 @@ fn home_among(nodes: [Node], machine: Machine) -> Number {
 
 pub fn PlainOutline.home_of(self, machine: Machine) -> Number { home_among(@outermost, machine) }
 
+pub fn PlainOutline.own_machines(self, number: [Size], snapshot: Fleet) -> List<Machine> {
+  snapshot.machines.filter(machine => @home_of(machine) == number)
+}
+
 pub fn PlainOutline.look_at(edit self, machine: Machine) { @ranked = @home_of(machine) }
 
 fn node_at(nodes: [Node], number: [Size]) -> read Node {
@@ -55,6 +64,7 @@ pub fn PlainOutline.look_outward(edit self) {
 }
 
 pub fn PlainOutline.choose(edit self, condition: Condition) {
+  @earlier.push((@outermost, @ranked))
   if @ranked.is_empty() {
     @outermost.push(Node { condition })
   } else {
@@ -64,8 +74,15 @@ pub fn PlainOutline.choose(edit self, condition: Condition) {
 
 pub fn PlainOutline.release(edit self) {
   if @ranked.is_empty() or node_at(@outermost, @ranked).inner.is_empty() { return }
+  @earlier.push((@outermost, @ranked))
   change_at(edit @outermost, @ranked, (edit node) => { node.is_released = true })
   @look_outward()
+}
+
+pub fn PlainOutline.undo(edit self) {
+  (outermost, ranked) = @earlier.pop() else return
+  @outermost = outermost
+  @ranked = ranked
 }
 
 fn tiles_among(nodes: [Node], outer: Number, snapshot: Fleet) -> List<(Number, Text)> {

@@ -1,10 +1,11 @@
 // A Session runs the view with no terminal.
 import csv
 import ./demo
-import ./fleet { Machine }
+import ./fleet { Fleet, Machine }
 import ./looks
 import ./partition { Span }
-import ./plain_outline { meets }
+import ./plain_outline { Node, Number, PlainOutline, label_of, meets }
+import ./ranking
 import ./samples { Cluster, Server, fleet_of, fleet_of_clusters, plain_tally }
 import ./screens { cut_out, render }
 import ./snapshot
@@ -329,6 +330,9 @@ table Step     | keys: Str | keeps_selection: Bool {
   zoom_out     | "-"       | true
   explain      | "1"       | true
   explain_next | "2"       | true
+  look_inside  | "i"       | true
+  look_outward | "o"       | true
+  release      | "x"       | true
   undo         | "u"       | true
   group_next   | "gjj\r"   | true
   group_back   | "gk\r"    | true
@@ -375,24 +379,29 @@ test "whatever is pressed or resized, the selection is in view and the counts ad
 
     // A new block has the machines that its suspect was ranked on.
     if step.keys.to_int() is some(digit) and asked.suspects.get(digit - 1) is some(chosen) {
-      expect state.inquiry.owned[asked.outline.blocks.size] == chosen.matching
+      expect state.inquiry.owned[asked.outline.ranked else asked.outline.blocks.size]
+        == chosen.matching
     }
 
     // Each block has the machines that the panel counts for it, and the rest are the leftovers.
     var rest = fleet.tally(state.snapshot.machines)
-    for number, own in state.inquiry.owned {
+    for number, own in state.inquiry.owned.filter(counted => counted.total() > 0) {
       expect state.wall.tally(state.wall.groups(:section).span(number)) == own
       rest = rest.without(own)
     }
 
     expect rest == state.inquiry.leftovers
-    expect state.inquiry.suspects.all(each => each.among == rest)
+    expect state.inquiry.suspects.all(each => each.among == state.inquiry.ranked_tally())
   }
 }
 
 // Returns a machine's section, building, row, rack and name, without asking the wall.
 fn address(state: App, machine: Machine) -> List<Text> {
-  block = state.inquiry.outline.blocks.find_where(chosen => meets(machine, chosen.condition))
+  block = state.inquiry.outline.blocks.find_where(chosen => {
+    not chosen.is_released
+      and (chosen.inherited + [chosen.condition]).all(each => meets(machine, each))
+  })
+
   section = if block is some(number) { "#{number}" } else { "{machine.features[state.grouping]}" }
   [section] + machine.features[..3].map(feature => "{feature}") + [machine.name]
 }
@@ -491,28 +500,50 @@ fn panel_row(machines: [Machine]) -> Text {
   "{counted.sick_percent()} {counted.sick} {counted.healthy} {counted.silent}"
 }
 
-fn expect_true_panel(state: App, lines: [Str]) {
-  var left = copy state.snapshot.machines, explained = List<Text>()
-  for number, chosen in state.inquiry.outline.blocks {
-    block = left.filter(machine => meets(machine, chosen.condition))
-    left.retain(machine => not meets(machine, chosen.condition))
-    explained.push("#{number + 1} {chosen.condition.describe(state.snapshot.value)}")
-    explained.push(panel_row(block))
+// Each block that isn't released has one tile, with just its own machines, before the leftovers.
+fn expect_true_blocks(state: App, plain: PlainOutline) {
+  whole = state.snapshot.value
+  tiles = plain.tiles(whole)
+  expect state.wall.sections.count(section => section is :block(_)) == tiles.size
+  for group, (number, name) in tiles {
+    span = state.wall.groups(:section).span(group)
+    expect state.wall.name_at(whole, :section, span.start) == name
+    expect machines_in(state, span) == plain.own_machines(number, whole)
+  }
+}
 
-    on_wall = machines_in(state, state.wall.groups(:section).span(number))
-    expect on_wall == block
+fn explained_rows(nodes: [Node], outer: Number, whole: Fleet, plain: PlainOutline) -> List<Text> {
+  var rows = List<Text>()
+  for at, node in nodes {
+    number: Number = outer + [at + 1]
+    rows.push("{label_of(number)} {node.condition.describe(whole)}")
+    rows.push(panel_row(whole.machines.filter(each => plain.home_of(each).starts_with(number))))
+    if node.inner.is_empty() { continue }
+    rows += explained_rows(node.inner, number, whole, plain)
+    rows.push("Rest of {label_of(number)}")
+    rows.push(
+      if node.is_released { "released" } else { panel_row(plain.own_machines(number, whole)) }
+    )
   }
 
+  rows
+}
+
+fn expect_true_panel(whole: Fleet, plain: PlainOutline, lines: [Str]) {
+  ranked = plain.own_machines(plain.ranked, whole)
+  suspects = ranking.rank(whole, ranked)
   titles = "rate sick healthy silent"
   var expected: List<Text> = ["Suspects"]
-  expected.push(if state.inquiry.suspects.is_empty() { why_none(left) } else { titles })
-  for place, ranked in state.inquiry.suspects {
-    expected.push("{place + 1} {ranked.condition.describe(state.snapshot.value)}")
-    expected.push(panel_row(left.filter(machine => meets(machine, ranked.condition))))
+  if not plain.ranked.is_empty() { expected.push("in {label_of(plain.ranked)}") }
+  expected.push(if suspects.is_empty() { why_none(ranked) } else { titles })
+  for place, each in suspects {
+    expected.push("{place + 1} {each.condition.describe(whole)}")
+    expected.push(panel_row(ranked.filter(machine => meets(machine, each.condition))))
   }
 
-  if not explained.is_empty() {
-    expected += ["Explained", titles] + explained + ["Leftovers", panel_row(left)]
+  if not plain.outermost.is_empty() {
+    expected += ["Explained", titles] + explained_rows(plain.outermost, [], whole, plain)
+    expected += ["Leftovers", panel_row(plain.own_machines([], whole))]
   }
 
   // Long lines wrap, so this compares just the words.
@@ -532,16 +563,32 @@ fn why_none(left: [Machine]) -> Text {
   "Nothing separates the sick from the healthy better than luck would."
 }
 
+// Does to the plain version what this key should do.
+fn follow(edit plain: PlainOutline, pressed: Str, whole: Fleet, selected: Machine) {
+  match pressed {
+    "i" => plain.look_at(selected)
+    "o" => plain.look_outward()
+    "x" => plain.release()
+    "u" => plain.undo()
+    else => {
+      digit = pressed.to_int() else return
+      suspects = ranking.rank(whole, plain.own_machines(plain.ranked, whole))
+      if suspects.get(digit - 1) is some(chosen) { plain.choose(chosen.condition) }
+    }
+  }
+}
+
 // Presses each of the keys in turn, and recounts all that the screen shows after each.
-fn expect_true_counts(clusters: [Cluster], presses: [Str]) {
-  var state = App.new(fleet_of_clusters(clusters)), session = ui.Session.new(large_screen)
-  all = state.snapshot.machines
+fn expect_true_counts(whole: Fleet, presses: [Str]) {
+  var state = App.new(whole), session = ui.Session.new(large_screen), plain = PlainOutline {}
+  all = whole.machines
   _ = render(edit session, edit state)
   for pressed in presses {
+    follow(edit plain, pressed, whole, state.machine())
     session.send_keys(pressed)
-    _ = render(edit session, edit state)
-    state.flight = none  // The specks would fly between a heading's words.
-    screen = render(edit session, edit state)
+
+    // Specks would fly between a heading's words.
+    screen = screens.at_rest(edit session, edit state)
     lines = screen.lines()
     expect lines[0].starts_with(
       "{all.size.with_noun("machine", "machines")}  {three_counts(all)}  by"
@@ -564,7 +611,8 @@ fn expect_true_counts(clusters: [Cluster], presses: [Str]) {
       expect_true_headings(state, lines)
     }
 
-    expect_true_panel(state, lines)
+    expect_true_blocks(state, plain)
+    expect_true_panel(whole, plain, lines)
   }
 }
 
@@ -577,7 +625,53 @@ test "every count on the screen is right, whatever is pressed" (
 
   // Whatever the steps are, it ends with an explanation and then a machine's details.
   presses = steps.first_items(8).map(step => step.keys) + ["", "1", "+++++", "l"]
-  expect_true_counts([first] + others.first_items(7), presses)
+  expect_true_counts(fleet_of_clusters([first] + others.first_items(7)), presses)
+}
+
+// Each of five attributes makes sickness likelier, so there's more to find inside most blocks.
+fn layered_faults() -> Fleet {
+  var text = "machine,health,building,row,rack,a,b,c,d,e\n"
+  for mix in 0..32 {
+    bits = mix.to_radix(2, 5).char_list().map(bit => "{bit}")
+    sick = [0, 0, 1, 6, 18, 28][bits.count(bit => bit == "1")]
+    for at in 0..30 {
+      word = if at < sick { "sick" } else if at < 29 { "healthy" } else { "silent" }
+      text.add("m{mix}-{at},{word},b{at % 2},r,k,{bits.join(",")}\n")
+    }
+  }
+
+  snapshot.parse(text) catch problem { panic("{problem}") }
+}
+
+// Single keys seldom get far inside, so these are a few each.
+table Inquire  | presses: List<Text> {
+  go_deeper    | ["1", "\x1b[H", "i"]
+  narrow       | ["1", "x"]
+  choose_next  | ["2"]
+  look_beside  | ["l", "i"]
+  look_outward | ["o"]
+  release      | ["x"]
+  undo         | ["u"]
+  regroup      | ["gjjj\r"]
+}
+
+// Takes the steps, and then undoes them all.
+fn expect_true_inquiry(steps: [Inquire]) {
+  presses = steps.flat_map(step => step.presses) + List.filled(2 * steps.size, "u")
+  expect_true_counts(layered_faults(), presses.map(pressed => pressed[..]))
+}
+
+test "the tiles and the panel are those of a plain tree, and undoing retraces every step" (
+  steps: List<Inquire>,
+) {
+  set_time_limit(120s)
+  expect_true_inquiry([Inquire.go_deeper] + steps.first_items(7))
+}
+
+test "machines that are released from deep inside go on to later blocks, at any depth" {
+  set_time_limit(120s)
+  going_in: List<Inquire> = [:choose_next, :choose_next, :go_deeper, :choose_next, :go_deeper]
+  expect_true_inquiry(going_in + [:narrow, :release, :choose_next])
 }
 
 fn cluster(place: samples.Few, feed: samples.Few, counts: (Int, Int, Int)) -> Cluster {
@@ -596,7 +690,7 @@ test "silent machines are counted apart in tiles, suspects, blocks, leftovers an
 
   expect App.new(fleet_of_clusters(clusters)).inquiry.suspects[0].matching
     == Tally { sick: 38, healthy: 3, silent: 12 }
-  expect_true_counts(clusters, ["", "1", "1", "+++++", "l", "u", "gjjj\r", "u"])
+  expect_true_counts(fleet_of_clusters(clusters), ["", "1", "1", "+++++", "l", "u", "gjjj\r", "u"])
 }
 
 test "silent machines are no healthy ones to compare with" {
@@ -621,8 +715,8 @@ test "when the ranking changes, the screen is as if nothing had been scrolled" (
   var session = ui.Session.new((80, rows))
   _ = render(edit session, edit state)
 
-  // Whatever the steps are, it ends by choosing a suspect and undoing that.
-  for step in steps.first_items(20) + [:explain, :undo] {
+  // Whatever the steps are, it ends by choosing a suspect, looking in and out, and undoing.
+  for step in steps.first_items(20) + [:explain, :look_inside, :look_outward, :undo] {
     before = state.inquiry
     session.send_keys("]]" + step.keys)
     screen = render(edit session, edit state)
