@@ -32,6 +32,17 @@ pub type App {
   claim @inquiry.is_about(@snapshot.value)
   // The leftovers are divided by the attribute that the title names.
   claim @wall.is_grouped_by(@grouping)
+  // Moving, zooming and regrouping change neither the ranking nor what there is to undo.
+  claim every method except [
+    look_inside,
+    look_outward,
+    turn_ranking,
+    explain,
+    release,
+    undo,
+    step_to,
+    rearrange,
+  ] { @inquiry == old @inquiry and @history == old @history }
 
 pub type Dialog = help | grouping(highlighted: AttributeId)
 

@@ -15,7 +15,7 @@ pub data Block {
   inherited: List<Condition> = [],
   // A released block keeps its inner blocks, and owns no machine.
   is_released: Bool = false,
-}
+} where number.size > 0
 
 // Returns whether this block owns the machine, unless an earlier one does.
 pub fn Block.accepts(self, machine: Machine) -> Bool {
