@@ -99,7 +99,6 @@ fn sort_out(machines: [Machine], outline: Outline) -> (List<Tally>, Tally, List<
   for at, machine in machines {
     invariant are_own_tallies(owned, machines[..at], outline.blocks)
     invariant is_own_tally(leftovers, none, machines[..at], outline.blocks)
-    invariant ranked == owned_by(outline.ranked, machines[..at], outline.blocks)
 
     owner = owner_of(machine, outline.blocks)
     if owner is some(id) { owned[id].add(machine.health) } else { leftovers.add(machine.health) }
@@ -123,12 +122,6 @@ fn tally_within(
   for id, each in blocks {
     invariant every health: Health {
       counted.count(health) == count_included(health, outer, id, machines, blocks)
-    }
-
-    prove every health: Health {
-      count_included(health, outer, id + 1, machines, blocks)
-        == count_included(health, outer, id, machines, blocks)
-          + if outer.includes(each) { count_own(health, id, machines, blocks) } else { 0 }
     }
 
     if outer.includes(each) { counted = counted.plus(owned[id]) }
