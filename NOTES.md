@@ -45,5 +45,5 @@ None.
 - The selection's diamond covers one cell of the wall, and shows the health of the worst machine there.
 - A broad attribute may come before the narrow causes inside it.
 - Each new ranking is shown from its top. An `i` or `o` that stays on the same ranking doesn't scroll it.
-- The screen waits for each ranking, whose time grows with the square of the number of columns. That's some seconds for 100,000 machines with 60 columns.
+- The screen waits for each ranking, whose time grows with the number of machines ranked, and with the square of the number of columns. That's some seconds for 100,000 machines with 60 columns.
 - At most nine suspects are listed. A very small fleet may have none, since luck could explain any pattern in it.

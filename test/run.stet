@@ -35,7 +35,9 @@ fn main() {
   wait_for(terminal, edit screen, "north › r01 › k")
   terminal.add("1111".bytes)
   wait_for(terminal, edit screen, "#4 rack=west/r02/k14")
-  terminal.add("uuuugjj\r\x1b[H".bytes)
+  terminal.add("\x1b[Hi".bytes)
+  wait_for(terminal, edit screen, "Suspects in #1")
+  terminal.add("xouuuugjj\r\x1b[H".bytes)
   wait_for(terminal, edit screen, "west/r02/k14  36 sick  4 healthy  0 silent")
   terminal.add("n++".bytes)
   wait_for(terminal, edit screen, "Machines that share each of its attributes")
