@@ -1,7 +1,7 @@
 # Notes
 
 ## Open questions
-None.
+- Should `w` also save the machines that didn't report? Its ticket says "leaving out the healthy ones", which would keep them, but the file's name and the message call every saved machine sick, which rule 4 forbids. So `w` saves only the sick ones, and nothing is drained just for being silent. If they're wanted, they need a file or a count of their own.
 
 ## Rules that must always hold
 1. Every machine appears exactly once, however the wall is arranged.
@@ -16,6 +16,8 @@ None.
 10. Choosing or releasing inside a block moves only machines that it owned. A block's own machines are those in none of its inner blocks.
 11. A ranking is always about exactly the machines that its heading names, and every count is of the machines that are there now.
 12. Undoing puts every machine back in the block that it was in, or the leftovers.
+13. A saved file has only machines of the selected tile, each once.
+14. Saving never changes a file that's already there.
 
 ## Other rules
 - A snapshot is refused whole, with the reason, if it has an unknown health, a repeated or empty machine name, a missing or unnamed column, or no machines. The exit code is 1.
@@ -36,6 +38,11 @@ None.
 - Each block that isn't released has one outermost tile, after those of its inner blocks. If it has any, its tile is named like `rest of #1 kernel=new`. Regrouping divides only the leftovers.
 - Explained counts each block with its inner blocks. They follow it, and then comes `Rest of #1` with its own counts, or `Rest of #1 released`.
 - In the panel, a block's number wraps if it's too long, and is never cut off.
+- `w` saves the sick machines of the tile that's counted below the wall, whichever ranking is shown. In a machine's details, that tile is the one machine.
+- A saved file has one whole name on each line, in the wall's order, and each line ends with a line feed. A line feed or carriage return in a name becomes ?, even if that makes it look like another name.
+- The file is the first of `sick-1.txt`, `sick-2.txt` and so on that's free at that moment, in the folder that the program was started in. A folder or a link takes up a name too. No other file is left behind.
+- After `w`, the bottom line says `Wrote 1,200 sick machines to sick-1.txt` (`1 sick machine` for one), or `No sick machine in this tile` with no file made, or `Can't write sick-1.txt: ` and the reason. That stays until the next key, even one that has no job.
+- `w` doesn't change the wall, the selection or the ranking, and isn't a step to undo. It does nothing while the help or the grouping menu is open.
 - Below the wall, long names give way to the counts and the health. A path loses its outer names first.
 - A heading that would be left with nothing, since its page shares all of its name, loses its middle instead. A shared start or end with no word in it, such as the blocks' #, is kept.
 - A line break in a name or a value is shown as ?.
