@@ -1,0 +1,34 @@
+// Saves machines' names in a new file, for the tools that drain and repair them.
+import io
+import system { FsError }
+
+pub data Unwritten { file: Text, reason: FsError }
+
+// Writes the first of sick-1.txt, sick-2.txt and so on that doesn't exist, and returns its name.
+pub fn save(names: [Text]) -> Text fails Unwritten {
+  contents = lines_of(names)
+  var number = 1
+  loop {
+    file = "sick-{number}.txt"
+    is_saved = save_if_free("./{file}", contents) catch e {
+      fail Unwritten { file, reason: e.reason }
+    }
+
+    if is_saved { return file }
+    number += 1
+  }
+}
+
+fn lines_of(names: [Text]) -> Text {
+  names.map(name => name.replace("\n", "?").replace("\r", "?") + "\n").join("")
+}
+
+// The file appears whole or not at all, since part of a name could be another machine's.
+fn save_if_free(path: Path, contents: Str) -> Bool {
+  // Looking first keeps a full or read-only disk from being blamed on a file that's already there.
+  if io.exists(path) { return false }
+
+  // Another program may have taken the name since then.
+  io.save_new(path, contents) catch io.Error { reason: :exists, .. } { return false }
+  true
+}
