@@ -23,6 +23,8 @@ pub type App {
   pub readonly grouping: AttributeId = fleet.building,
   pub flight: Flight? = none,
   pub dialog: Dialog? = none,
+  // What the bottom line says until the next key, in place of the keys.
+  pub message: Text? = none,
 }
   // The wall has the whole fleet, and the selected machine is on it.
   claim @wall.order.size == @snapshot.machines.size and @wall.machines == @snapshot.machines
@@ -62,6 +64,15 @@ pub fn App.position(self) -> Size {
   claim @wall.order.get(result) == @selected
 
   @wall.positions[@selected]
+}
+
+// Returns the positions of the selected tile's machines.
+pub fn App.tile(self) -> Span { @wall.span_at(@level, @position()) }
+
+// Returns the selected tile's sick machines, in the wall's order. Silent ones aren't among them.
+pub fn App.sick_in_tile(self) -> List<MachineId> {
+  tile = @tile()
+  @wall.order[tile.start..tile.end].filter(id => @snapshot.machines[id].health == :sick)
 }
 
 pub fn App.page(self, width: Positive, height: Positive) -> Page {

@@ -14,6 +14,7 @@ pub type Command =
   | look_outward
   | release
   | undo
+  | save
   | scroll_suspects(rows: Int)
   | help
   | quit
@@ -33,6 +34,7 @@ pub const help: List<(Text, Text)> = [
   ("o", "rank one block further out, or the leftovers"),
   ("x", "release the ranked block, keeping its inner ones"),
   ("u", "undo the last choice or release"),
+  ("w", "write the tile's sick machines to sick-N.txt"),
   ("[ ]", "scroll the suspects"),
   ("q", "quit"),
 ]
@@ -64,6 +66,7 @@ table command_for_key(key: Key) -> Command? {
   :char('o')                          => :look_outward
   :char('x')                          => :release
   :char('u')                          => :undo
+  :char('w')                          => :save
   :char('[')                          => :scroll_suspects(-2)
   :char(']')                          => :scroll_suspects(2)
   :char('?')                          => :help

@@ -1,4 +1,5 @@
 // These tests run the real main on a fake terminal. Time is simulated, so waiting takes no time.
+import file_details
 import sockets { FakeSignals }
 import system { FakeDisk, FakeEnv, FakeLog, FakeStdin, FakeStdout }
 import unix { FakeTerminal }
@@ -71,6 +72,15 @@ test "a snapshot with every part of the format is ranked, explained and zoomed" 
   Stdin.after(3s, "q")
   expect main_with(["sample.csv"]) == 0
   expect Stdout.out.contains("#1 version=2.0") and Stdout.out.contains("feed=A, west")
+}
+
+test "q is still a success after a file couldn't be written" {
+  run_as_written()
+  file_details.chmod(".", 0o555)
+  Stdin.after(1s, "w")
+  Stdin.after(2s, "q")
+  expect main_with(["fleet.csv"]) == 0 and Stdout.out.contains("Can't write sick-1.txt: ")
+  expect io.list_names(".") == ["bad.csv", "fleet.csv"]
 }
 
 test "Ctrl-C isn't a success" {

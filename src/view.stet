@@ -9,6 +9,7 @@ import ./keys { Command }
 import ./mosaic { Positive }
 import ./page { Page }
 import ./shade { Ink }
+import ./sick_file
 import ./wall_view
 import ./dialogs
 import ./fleet
@@ -42,7 +43,7 @@ pub fn show(edit app: App, ink: Ink) {
 
     path_line(app, columns)
     machine_line(app, ink, columns)
-    ui.label(keys.reminder, style: dim)
+    bottom_line(app)
     handle_keys(edit app, page)
   })
 
@@ -54,6 +55,7 @@ pub fn show(edit app: App, ink: Ink) {
 
 fn handle_keys(edit app: App, page: Page) {
   ui.intercept_keys(event => {
+    if event is :key(_, _) { app.message = none }
     if app.dialog is not none { return false }
     command = keys.command_for(event) else return false
     obey(edit app, command, page)
@@ -77,10 +79,19 @@ fn obey(edit app: App, command: Command, page: Page) {
     :look_outward => app.look_outward()
     :release => app.release()
     :undo => app.undo()
+    :save => app.message = save_tile(app)
     :scroll_suspects(rows) => ui.scroll_by(inquiry_view.scroll_name, rows)
     :help => app.dialog = :help
     :quit => ui.quit()
   }
+}
+
+// Saves the selected tile's sick machines, and returns what to say about it.
+fn save_tile(app: App) -> Text {
+  names = app.sick_in_tile().map(id => app.snapshot.machines[id].name)
+  if names.is_empty() { return "No sick machine in this tile" }
+  file = sick_file.save(names) catch e { return "Can't write {e.file}: {e.reason}" }
+  "Wrote {names.size.with_noun("sick machine", "sick machines")} to {file}"
 }
 
 fn line(take runs: List<Run>) { ui.styled_text(runs, wraps: false) }
@@ -111,7 +122,7 @@ fn room_before(following: [Run], columns: Size) -> Size {
 // Names the groups that the selected tile is in, and counts its machines.
 fn path_line(app: App, columns: Size) {
   names = app.wall.path_to(app.snapshot.value, app.level, app.position())
-  counts = count_runs(app.wall.tally(app.wall.span_at(app.level, app.position())))
+  counts = count_runs(app.wall.tally(app.tile()))
   line([Run { text: short_path(names, room_before(counts, columns)), style: bold }] + counts)
 }
 
@@ -164,4 +175,8 @@ fn machine_line(app: App, ink: Ink, columns: Size) {
     Run { text: if machine.health == :silent { "(didn't report) " } else { "" } },
     Run { text: "in {app.snapshot.full_name(machine.features[fleet.rack])}" },
   ])
+}
+
+fn bottom_line(app: App) {
+  if app.message is some(message) { ui.label(message) } else { ui.label(keys.reminder, style: dim) }
 }

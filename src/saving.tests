@@ -1,0 +1,173 @@
+// What w does, as read from the screen and the disk.
+import file_details
+import io
+import system { FakeDisk }
+import extra/term_ui as ui
+import ./app { App }
+import ./keys
+import ./screens
+import ./snapshot
+
+with Fs, Disk, FileInfo, FileControl = FakeDisk.new()
+
+const eight_machines = """
+  machine,health,building,row,rack,version
+  web10,sick,north,r1,k1,v2
+  web9,sick,north,r1,k1,v1
+  web2,healthy,north,r1,k1,v1
+  db1,sick,north,r1,k2,v2
+  db2,healthy,north,r1,k2,v2
+  db3,healthy,north,r2,k1,v2
+  app1,sick,south,r1,k1,v1
+  app2,healthy,south,r1,k1,v2
+  """
+
+const sick_in_north = "web9\nweb10\ndb1\n"
+
+const right = "\x1b[C"
+const end = "\x1b[F"
+
+// The program, on 80 columns by 24 rows.
+type Viewer { state: App, session: ui.Session }
+
+const bottom = 23
+
+fn Viewer.new(text: Str) -> Viewer {
+  state = App.new(snapshot.parse(text) catch problem { panic("{problem}") })
+  var viewer = Viewer { state, session: ui.Session.new((80, 24)) }
+  _ = viewer.press("")
+  viewer
+}
+
+// Returns the screen's lines after these keys.
+fn Viewer.press(edit self, pressed: Str) -> List<Text> {
+  @session.send_keys(pressed)
+  screens.at_rest(edit @session, edit @state).lines().map(line => copy line)
+}
+
+// Returns the name and the contents of each file in the folder.
+fn folder() -> List<(Text, Text)> {
+  io.list_names(".").map(name => (name, io.read_text("./{name}")))
+}
+
+test "w saves the tile's sick machines, and says so until the next key" {
+  var viewer = Viewer(eight_machines)
+  before = viewer.press("")
+  expect viewer.press("w") == before[..bottom] + ["Wrote 3 sick machines to sick-1.txt"]
+
+  moved = viewer.press(right)
+  expect moved[bottom - 1].starts_with("◆ app1 ") and moved[bottom] == keys.reminder
+  expect viewer.press("w")[bottom] == "Wrote 1 sick machine to sick-2.txt"
+  expect folder() == [("sick-1.txt", sick_in_north), ("sick-2.txt", "app1\n")]
+}
+
+test "a key with no job ends the message too, but time, a resize or losing the focus doesn't" {
+  var viewer = Viewer(eight_machines)
+  before = viewer.press("")
+  after = viewer.press("w")
+  viewer.session.advance(1h)
+  viewer.session.send_event(:focus_lost)
+  viewer.session.resize((100, 24))
+  expect viewer.press("")[bottom] == after[bottom]
+  viewer.session.resize((80, 24))
+  expect viewer.press(each("z", "W", "\t", "\x17", "\x1bw")) == before and folder().size == 1
+}
+
+test "w saves a rack, and in a machine's details just that one" {
+  var viewer = Viewer(eight_machines)
+  expect viewer.press("++w++w")[1].starts_with("Machines that share each of its attributes")
+  expect folder() == [("sick-1.txt", "web9\nweb10\n"), ("sick-2.txt", "web9\n")]
+}
+
+test "a tile with no sick machine makes no file" {
+  var viewer = Viewer(eight_machines)
+  shown = viewer.press("+{end}w")
+  expect shown[bottom - 2].starts_with("north › r2  ")
+  expect shown[bottom] == "No sick machine in this tile" and folder().is_empty()
+}
+
+test "a machine that didn't report isn't saved or counted as sick" {
+  var viewer = Viewer(eight_machines + "\nweb3,,north,r1,k1,v1\ndb4,silent,north,r2,k1,v1")
+  expect viewer.press("w")[bottom] == "Wrote 3 sick machines to sick-1.txt"
+  expect viewer.press("+{end}w")[bottom] == "No sick machine in this tile"
+
+  shown = viewer.press("+{end}+w")
+  expect shown[bottom - 1].starts_with("◈ db4 ") and shown[bottom] == "No sick machine in this tile"
+  expect folder() == [("sick-1.txt", sick_in_north)]
+}
+
+test "w follows the grouping" {
+  var viewer = Viewer(eight_machines)
+  expect viewer.press("gjjj\rw")[0].ends_with("by version")
+  expect folder() == [("sick-1.txt", "web9\napp1\n")]
+}
+
+test "files that are already there are left as they were" {
+  io.save("sick-1.txt", "one")
+  io.save("sick-3.txt", "three")
+  var viewer = Viewer(eight_machines)
+  expect viewer.press("ww")[bottom] == "Wrote 3 sick machines to sick-4.txt"
+  expect folder() == [
+    ("sick-1.txt", "one"),
+    ("sick-2.txt", sick_in_north),
+    ("sick-3.txt", "three"),
+    ("sick-4.txt", sick_in_north),
+  ]
+}
+
+test "w does nothing in the help or the grouping menu" {
+  var viewer = Viewer(eight_machines)
+  opened = viewer.press(each("?", "g"))
+  expect viewer.press("w") == opened and folder().is_empty()
+}
+
+test "the help gives w, and fits on 80 columns by 24 rows" {
+  var viewer = Viewer(eight_machines)
+  shown = viewer.press("?").join("\n")
+  for part in [
+    " Help ",
+    "w                   write the tile's sick machines to sick-N.txt",
+    "close",
+  ] {
+    expect shown.contains(part)
+  }
+}
+
+test "in a folder that can't be written to, w says why and the program goes on" {
+  file_details.chmod(".", 0o555)
+  var viewer = Viewer(eight_machines)
+  expect viewer.press("w")[bottom] == "Can't write sick-1.txt: access is denied"
+  expect folder().is_empty() and not viewer.session.has_quit()
+
+  file_details.chmod(".", 0o755)
+  expect viewer.press("w")[bottom] == "Wrote 3 sick machines to sick-1.txt"
+}
+
+fn numbered_lines(first: Int, last: Int) -> Text {
+  List.filled_by(last - first + 1, at => "m{first + at}\n").join("")
+}
+
+test "w saves the selected tile whichever is ranked, and isn't a step to undo" {
+  var text = "machine,health,building,row,rack,version\n"
+  for at in 0..=4304 {
+    word = if at < 1200 or 1300 <= at <= 1304 { "sick" } else { "healthy" }
+    text.add("m{at},{word},b,r,k,{if at < 1300 { "new" } else { "old" }}\n")
+  }
+
+  var viewer = Viewer(text)
+  expect viewer.press("1w")[bottom] == "Wrote 1,200 sick machines to sick-1.txt"
+  shown = viewer.press("i{end}w")
+  expect shown[1].contains("Suspects in #1")
+  expect shown[bottom] == "Wrote 5 sick machines to sick-2.txt"
+
+  expect not viewer.press("u").any(line => line.contains("#1"))
+  expect folder()
+    == [("sick-1.txt", numbered_lines(0, 1199)), ("sick-2.txt", numbered_lines(1300, 1304))]
+}
+
+test "a name is saved whole, with ? for a line break" {
+  long = "a".repeat(300)
+  var viewer = Viewer("machine,health,building,row,rack\n{long},sick,b,r,k\n\"b\nc\",sick,b,r,k")
+  expect viewer.press("w")[bottom] == "Wrote 2 sick machines to sick-1.txt"
+  expect folder() == [("sick-1.txt", "{long}\nb?c\n")]
+}
