@@ -46,7 +46,7 @@ fn run_on_screen(edit app: App) -> ui.Ending {
   ending
 }
 
-fn main() -> u8 {
+pub fn main() -> u8 {
   options = cli.read<Options>("fleetwall") catch e { return cli.report(e) }
   loaded = load(options.file) catch e {
     return io.report(1, "fleetwall: can't read the snapshot: {e}")

@@ -1,5 +1,7 @@
 // A Session runs the view with no terminal.
 import csv
+import io
+import system { FakeDisk }
 import ./demo
 import ./fleet { Fleet, Machine }
 import ./looks
@@ -10,6 +12,8 @@ import ./samples { Cluster, Server, fleet_of, fleet_of_clusters, plain_tally }
 import ./screens { cut_out, render }
 import ./snapshot
 import ./wall { Level }
+
+with Fs, Disk, FileInfo, FileControl = FakeDisk.new()
 
 // The demo, with 12,000 machines.
 fn small_demo() -> App { App.new(snapshot.parse(demo.snapshot(3))) }
@@ -674,6 +678,52 @@ test "machines that are released from deep inside go on to later blocks, at any 
   expect_true_inquiry(going_in + [:narrow, :release, :choose_next])
 }
 
+// Returns the sick machines that share the selected one's address, down to the level that's shown.
+fn plain_sick_in_tile(state: App) -> List<Machine> {
+  tile = copy address(state, state.machine()).first_items(Int(state.level) + 1)
+  state.snapshot.machines.filter(machine => {
+    machine.health == :sick and address(state, machine).starts_with(tile)
+  })
+}
+
+// Presses w after each of these keys, and then at each zoom further in.
+fn expect_true_saves(whole: Fleet, presses: [Str]) {
+  var state = App.new(whole), session = ui.Session.new((80, 24))
+  _ = render(edit session, edit state)
+  for pressed in presses + ["", "+", "+", "+", "+"] {
+    session.send_keys("{pressed}z")  // The z has no job, and ends the last message.
+    screen = screens.at_rest(edit session, edit state)
+    (before, sick) = (copy state, plain_sick_in_tile(state))
+    session.send_keys("w")
+    after = render(edit session, edit state)
+    expect after.lines()[..23] == screen.lines()[..23] and state.history == before.history
+    expect after.lines()[21].contains("  {sick.size} sick  ")
+    if sick.is_empty() {
+      expect after.lines()[23] == "No sick machine in this tile"
+    } else {
+      expect after.lines()[23].starts_with("Wrote {sick.size} sick machine")
+      expect io.read_text("sick-1.txt") == sick.map(machine => "{machine.name}\n").join("")
+      io.remove("sick-1.txt")
+    }
+
+    expect io.list_names(".").is_empty()
+  }
+}
+
+test "w saves the sick machines that are counted below the wall, whatever is pressed" (
+  first: Cluster,
+  others: List<Cluster>,
+  steps: List<Step>,
+) {
+  set_time_limit(120s)
+  whole = fleet_of_clusters([first] + others.first_items(7))
+  expect_true_saves(whole, steps.first_items(8).map(step => step.keys))
+}
+
+test "w saves just a block's own machines, through inner choices and releases" {
+  expect_true_saves(layered_faults(), ["1", home, "i", "1", home, "l", "x", home, "l", "u"])
+}
+
 fn cluster(place: samples.Few, feed: samples.Few, counts: (Int, Int, Int)) -> Cluster {
   server = Server { health: :silent, building: place, row: 0, rack: 0, feed, version: place }
   Cluster { server, sick: counts.0, healthy: counts.1, silent: counts.2 }
@@ -781,7 +831,7 @@ test "no names, keys or tiny screens make it panic, in color or in marks" (
 ) {
   set_time_limit(120s)
   presses =
-    Step.all.map(step => step.keys) + ["g", "?", escape, "\r", "\t", "[", "]", "N", home, end]
+    Step.all.map(step => step.keys) + ["g", "?", escape, "\r", "\t", "[", "]", "N", "w", home, end]
   servers = ([first] + others.first_items(10)).flat_map(server => List.filled(8, server))
   var state = app_with_names(filler, servers), session = ui.Session.new((80, 24))
   for (choice, columns, rows) in steps.first_items(30) {
