@@ -71,8 +71,26 @@ pub fn App.tile(self) -> Span { @wall.span_at(@level, @position()) }
 
 // Returns the selected tile's sick machines, in the wall's order. Silent ones aren't among them.
 pub fn App.sick_in_tile(self) -> List<MachineId> {
+  claim every id in result { id < @wall.order.size }
+  claim every id, machine in @snapshot.machines {
+    result.has(id) == (machine.health == :sick and @tile().has(@wall.positions[id]))
+  }
+
+  claim result.all_distinct(id => id)
+  claim every later in 0..result.size {
+    every earlier in 0..later {
+      @wall.positions[result[earlier]] < @wall.positions[result[later]]
+    }
+  }
+
+  // There are as many as the line below the wall counts.
+  claim result.size == @wall.tally(@tile()).sick
+
   tile = @tile()
-  @wall.order[tile.start..tile.end].filter(id => @snapshot.machines[id].health == :sick)
+  ids = @wall.order[tile.start..tile.end]
+  sick = ids.filter(id => @snapshot.machines[id].health == :sick)
+  prove sick.size == ids.count(id => wall.has_health(@wall.machines, id, :sick))
+  sick
 }
 
 pub fn App.page(self, width: Positive, height: Positive) -> Page {
@@ -82,6 +100,9 @@ pub fn App.page(self, width: Positive, height: Positive) -> Page {
       and tile.rect.x + tile.rect.width <= width
       and tile.rect.y + tile.rect.height <= height
   })
+
+  // That's the tile that's counted and saved.
+  claim every tile in result.tiles { tile.span.has(@position()) == (tile.span == @tile()) }
 
   Page.around(@snapshot.value, @wall.value, @level, @position(), width, height)
 }

@@ -22,6 +22,10 @@ data Options {
 
 Options is cli.Cli { file as "FILE" }
 
+// Nothing is written but new files, by a call that fails if the name is taken.
+claim never uses files except [files.read, io.save_new]
+claim never uses io.save_new except [view.save_tile]
+
 // How long the program has to finish after a signal such as SIGTERM.
 const time_to_stop = 5s
 

@@ -6,6 +6,10 @@ pub data Unwritten { file: Text, reason: FsError }
 
 // Writes the first of sick-1.txt, sick-2.txt and so on that doesn't exist, and returns its name.
 pub fn save(names: [Text]) -> Text fails Unwritten {
+  claim before io.save_new(_, bytes, _) { bytes == lines_of(names).bytes }
+  claim before io.save_new(_, _, _) { not io.save_new returned _ }
+  claim succeeds == io.save_new returned _
+
   contents = lines_of(names)
   var number = 1
   loop {
@@ -20,7 +24,18 @@ pub fn save(names: [Text]) -> Text fails Unwritten {
 }
 
 fn lines_of(names: [Text]) -> Text {
-  names.map(name => name.replace("\n", "?").replace("\r", "?") + "\n").join("")
+  // No name can add a line, which a tool would take for another machine.
+  claim result.bytes.count(byte => byte == '\n') == names.size and not result.bytes.has('\r')
+
+  var lines = ""
+  for at, name in names {
+    invariant lines.bytes.count(byte => byte == '\n') == at and not lines.bytes.has('\r')
+
+    lines.add(name.replace("\n", "?").replace("\r", "?"))
+    lines.push('\n')
+  }
+
+  lines
 }
 
 // The file appears whole or not at all, since part of a name could be another machine's.

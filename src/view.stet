@@ -88,6 +88,10 @@ fn obey(edit app: App, command: Command, page: Page) {
 
 // Saves the selected tile's sick machines, and returns what to say about it.
 fn save_tile(app: App) -> Text {
+  claim before sick_file.save(saved) {
+    saved == app.sick_in_tile().map(id => app.snapshot.machines[id].name) and saved.size > 0
+  }
+
   names = app.sick_in_tile().map(id => app.snapshot.machines[id].name)
   if names.is_empty() { return "No sick machine in this tile" }
   file = sick_file.save(names) catch e { return "Can't write {e.file}: {e.reason}" }

@@ -72,7 +72,7 @@ pub spec fn is_tally_of(counted: Tally, machines: [Machine], ids: [MachineId]) -
     and counted.silent == ids.count(id => has_health(machines, id, :silent))
 }
 
-spec fn has_health(machines: [Machine], id: MachineId, health: Health) -> Bool {
+pub spec fn has_health(machines: [Machine], id: MachineId, health: Health) -> Bool {
   id < machines.size and machines[id].health == health
 }
 
