@@ -28,9 +28,7 @@ fn lines_of(names: [Text]) -> Text {
   claim result.bytes.count(byte => byte == '\n') == names.size and not result.bytes.has('\r')
 
   var lines = ""
-  for at, name in names {
-    invariant lines.bytes.count(byte => byte == '\n') == at and not lines.bytes.has('\r')
-
+  for name in names {
     lines.add(name.replace("\n", "?").replace("\r", "?"))
     lines.push('\n')
   }
