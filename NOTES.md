@@ -41,7 +41,7 @@
 - `w` saves the sick machines of the tile that's counted below the wall, whichever ranking is shown. In a machine's details, that tile is the one machine.
 - A saved file has one whole name on each line, in the wall's order, and each line ends with a line feed. A line feed or carriage return in a name becomes ?, even if that makes it look like another name.
 - The file is the first of `sick-1.txt`, `sick-2.txt` and so on that's free at that moment, in the folder that the program was started in. A folder or a link takes up a name too.
-- The file appears whole or not at all, since part of a name could be another machine's. No other file is left behind, except that a kill or a failing disk during a save may leave a hidden one, which the next save under that name removes.
+- The file appears whole or not at all, since part of a name could be another machine's. No other file is left behind, except that a kill or a failing disk during a save may leave a hidden one, which the next save under that name removes. If the disk fails at the last step, the whole file may be there though the message says `Can't write`.
 - After `w`, the bottom line says `Wrote 1,200 sick machines to sick-1.txt` (`1 sick machine` for one), or `No sick machine in this tile` with no file made, or `Can't write sick-1.txt: ` and the reason. That stays until the next key, even one that has no job.
 - `w` doesn't change the wall, the selection or the ranking, and isn't a step to undo. It does nothing while the help or the grouping menu is open.
 - Below the wall, long names give way to the counts and the health. A path loses its outer names first.

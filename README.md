@@ -16,6 +16,7 @@ A zoomable wall of a hundred thousand servers, in the terminal. It ranks the att
 | `u` | Undo the last choice or release |
 | `g` | Regroup by rack, power feed, version or any other attribute |
 | `n`, `N` | Select the next or previous sick machine |
+| `w` | Write the selected tile's sick machines to a new file |
 | `[`, `]` | Scroll the suspects |
 | `?`, `q` | Help, quit |
 
@@ -46,6 +47,11 @@ A suspect's machines have to be sick more often than the rest, by more than luck
 
 Once the inner blocks have the machines to blame, `x` releases the block. Its own machines go to the first later block that will have them, or else to the block around it or the leftovers. Explained counts each block with its inner blocks, and then its own machines under `Rest of #1`.
 
+## Saving machines for repair
+`w` writes the sick machines of the tile that's counted below the wall, or in a machine's details just that one. Healthy and silent machines are left out, and if none is sick, no file is made. The bottom line says what happened, until the next key.
+
+The file is the first of `sick-1.txt`, `sick-2.txt` and so on that doesn't exist, in the folder that you started in. It has one whole name on each line, in the wall's order, with `?` for a line feed or carriage return in a name.
+
 ## What's proved
 - Every machine has exactly one place in every arrangement. A place is in exactly one group at each zoom, and a tile's machine is in exactly one of its dots.
 - Zooming, regrouping, looking inside or outward, choosing, releasing and undoing don't change which machine is selected. Its tile is on the page that's worked out for the screen, and fits in the wall's area, even if that's one cell.
@@ -62,6 +68,8 @@ Once the inner blocks have the machines to blame, `x` releases the block. Its ow
 - The sick, healthy and silent counts are exact for every tile, dot and suspect, for every block with and without its inner blocks, and for the leftovers. Printing them is only tested, and so are the counts in a machine's details.
 - Every machine of a page's tiles is in a dot. A dot's counts give a sick shade just when it has a sick machine, and the healthy shade just when it has no sick or silent one.
 - In color, each half of a cell is red, blue or gray just when its shade is sick, silent or healthy, going by which of red and blue is strongest in the standard 256-color palette. In that palette, every sick shade has a contrast of at least 2 to 1 against the healthy one, as WCAG defines it, and the healthy one has at least 1.5 to 1 against black. With marks, a cell with a sick half gets a sick mark, and one with a silent half never gets the healthy mark. The selection's diamond shows the health of the shade that it covers. Painting each dot and the diamond into the right cells is only tested.
+- The machines that `w` saves are exactly the selected tile's sick ones, each once and in the wall's order, and there are as many as the tile's count of sick machines. The file has one line for each, whatever their names are. That each line spells its name is only tested.
+- The program changes the disk only when saving a tile, and only through the standard library's call that refuses a name that's taken. That this call leaves the old file alone is only tested. On a disk with neither hard links nor an exclusive rename, it could replace a file that another program makes in the same instant.
 
 The proofs begin from the fleet as it was read, use the program's own test of whether a machine has a suspect's attributes, and cover the calls that don't panic. Indexes and arithmetic that the compiler couldn't prove safe are checked at run time.
 
@@ -76,4 +84,6 @@ The proofs begin from the fleet as it was read, use the program's own test of wh
 - The tiles' headings, which are compared with a plain version on generated names.
 - That long names leave room for the counts, the page number and the selected machine's health on 80 columns.
 - That many columns which agree don't make the ranking much slower.
+- The saved file's name, the messages, and that `w` changes nothing else on the screen.
+- That a saved file is whole or absent when the disk fails or the program is killed, and that two programs that save at once get a file each.
 - The animation, the keys, and the choice between color and marks.
