@@ -53,23 +53,37 @@ Once the inner blocks have the machines to blame, `x` releases the block. Its ow
 The file is the first of `sick-1.txt`, `sick-2.txt` and so on that doesn't exist, in the folder that you started in. It has one whole name on each line, in the wall's order, with `?` for a line feed or carriage return in a name.
 
 ## What's proved
-- Every machine has exactly one place in every arrangement. A place is in exactly one group at each zoom, and a tile's machine is in exactly one of its dots.
-- Zooming, regrouping, looking inside or outward, choosing, releasing and undoing don't change which machine is selected. Its tile is on the page that's worked out for the screen, and fits in the wall's area, even if that's one cell.
+These are proved of the program's steps, and of the numbers and colors that they work out. That each key takes the right step, and that the results are printed and painted in the right places, is only tested.
+
+The wall:
+- Every machine has exactly one place in every arrangement. It's in exactly one tile at each zoom, and in exactly one of that tile's dots.
+- Zooming, regrouping, looking inside or outward, choosing, releasing and undoing don't change which machine is selected. Its tile is on the page that's shown, and fits in the wall's area, even if that's one cell.
 - Each zoom, in or out, stops at the next level that has several tiles, or else at the last level in that direction.
-- The pages of a group's tiles together show each of its machines once, on a screen of any size, whichever tile is selected. Drawing those tiles is only tested.
-- Choosing a suspect adds one block, directly inside the ranked one if there is one. It gets exactly the ranked machines that have the suspect, and no other machine moves.
-- A release happens just when a block with an inner block is ranked. It moves all of that block's own machines, and no others. Where they go is only tested.
-- No step changes a block's number, and no two blocks have the same one.
-- Undoing brings back the blocks as they were before the latest choice or release, and the ranking that it was made from, so every machine is back where it was.
-- `i` turns the ranking to the selected machine's owner. `o` and a release turn it to the nearest block around that isn't released, or else to the leftovers. `i` and `o` change nothing else, and moving, zooming and regrouping change neither the ranking nor what there is to undo.
-- A block's own machines are one group of the wall, with nothing else in it. The other groups have only leftovers, with one group for each value of the attribute that was chosen for grouping.
-- After every change, the ranking is the search's answer for exactly the ranked block's own machines, or the leftovers. What the search finds is only tested.
-- Among the ranked machines, a greater share of the sick than of the healthy have each listed suspect. This is checked on every ranking, by a proved recount, and the program panics if a suspect fails it.
-- The sick, healthy and silent counts are exact for every tile, dot and suspect, for every block with and without its inner blocks, and for the leftovers. Printing them is only tested, and so are the counts in a machine's details.
-- Every machine of a page's tiles is in a dot. A dot's counts give a sick shade just when it has a sick machine, and the healthy shade just when it has no sick or silent one.
-- In color, each half of a cell is red, blue or gray just when its shade is sick, silent or healthy, going by which of red and blue is strongest in the standard 256-color palette. In that palette, every sick shade has a contrast of at least 2 to 1 against the healthy one, as WCAG defines it, and the healthy one has at least 1.5 to 1 against black. With marks, a cell with a sick half gets a sick mark, and one with a silent half never gets the healthy mark. The selection's diamond shows the health of the shade that it covers. Painting each dot and the diamond into the right cells is only tested.
-- The machines that `w` saves are exactly the selected tile's sick ones, each once and in the wall's order, and there are as many as the tile's count of sick machines. The file has one line for each, whatever their names are. That each line spells its name is only tested.
-- The program changes the disk only when saving a tile, and only through the standard library's call that refuses a name that's taken. That this call leaves the old file alone is only tested. On a disk with neither hard links nor an exclusive rename, it could replace a file that another program makes in the same instant.
+- When a group's tiles take several pages, those pages together have each of its machines once, on a screen of any size.
+- The sick, healthy and silent counts are exact for every tile, dot and suspect, for every block with and without its inner blocks, and for the leftovers. The counts in a machine's details are only tested.
+
+Blocks:
+- Choosing a suspect adds one block, directly inside the ranked one if there is one. It gets exactly the ranked machines that have the suspect, and no other machine changes blocks.
+- `x` releases the ranked block if it has an inner block, and otherwise does nothing. All of that block's own machines leave it, and no other machine changes blocks. Where they go is only tested.
+- A block's number never changes, and no two blocks have the same one.
+- Undoing takes back the latest choice or release, so every machine is back in the block that it was in, or the leftovers. It also brings back the ranking that the step was made from.
+- Zoomed all the way out, a block's own machines are one tile, with nothing else in it. The other tiles have only leftovers, with one tile for each value of the attribute that was chosen for grouping.
+
+The ranking:
+- After every change, the ranking is worked out from exactly the ranked block's own machines, or the leftovers.
+- `i` turns the ranking to the selected machine's block, or to the leftovers if it's in none. `o` and `x` turn it to the nearest block around that isn't released, or else to the leftovers.
+- `i` and `o` change nothing else. Moving, zooming and regrouping change neither the ranking nor what there is to undo.
+- Among the ranked machines, those that have a listed suspect are sick more often than the others. This is checked on every ranking, by a proved recount, and the program panics if a suspect fails it. An innocent attribute that overlaps a real cause can pass this check, so leaving those out is only tested, as are finding the real causes and their order.
+
+Colors and marks:
+- A dot is red if any of its machines is sick, gray if all are healthy, and otherwise blue.
+- Every red has a contrast of at least 2 to 1 against the gray, and the gray has at least 1.5 to 1 against black. That's as WCAG defines contrast, in the standard 256-color palette.
+- Where two dots share one mark, it's a sick mark if either is sick, and never the healthy mark if either is silent.
+- The selection's diamond shows the health of the cell that it covers.
+
+Saving:
+- The machines that `w` picks to save are exactly the selected tile's sick ones, each once and in the wall's order, and there are as many as the tile's count of sick machines. If a file is made, it has that many lines, whatever the names are. That `w` does make the file, and that its lines are those names in that order, is only tested.
+- The program changes the disk only when saving a tile, and only through the standard library's call that refuses a name that's taken. That this call leaves the old file alone is only tested. On a disk with neither hard links nor an exclusive rename, such as some shared folders, it could replace a file that another program makes in the same instant.
 
 The proofs begin from the fleet as it was read, use the program's own test of whether a machine has a suspect's attributes, and cover the calls that don't panic. Indexes and arithmetic that the compiler couldn't prove safe are checked at run time.
 
@@ -79,7 +93,7 @@ The proofs begin from the fleet as it was read, use the program's own test of wh
 - Where released machines go, the blocks' numbers, the names and order of their tiles, and the panel's headings and order. These are compared with a plain tree of blocks, on generated choices, releases and undos.
 - That on 100,000 machines, `i`, `o` and `x` are about as quick as a choice that leaves most of the fleet to rank.
 - That paging draws every tile once, with walls of up to 400 by 120 cells.
-- Which suspects are listed, and in what order. The whole list is compared with a plain search, on generated fleets and their leftovers. Random sickness seldom gets a suspect, and once a fleet's real causes are listed, only a close rival of the best can follow.
+- Which suspects are listed, and in what order. The whole list is compared with a plain search, on generated fleets and their leftovers. Random sickness seldom gets a suspect. On generated fleets with two real causes, only a close rival of the best follows once both are listed. An innocent attribute can still be listed between real causes, or after four of them, as REVIEWS.md shows.
 - The screen. On generated fleets, every pixel of the wall at rest is compared with its machines, in color and in marks, and every count is recounted. While the specks fly, only healthy machines look healthy.
 - The tiles' headings, which are compared with a plain version on generated names.
 - That long names leave room for the counts, the page number and the selected machine's health on 80 columns.
