@@ -54,3 +54,72 @@ I saw each of these. None is counted as a bug, since most are in NOTES.md or the
 - **A failed or killed save can leave a file.** When the last sync fails, the message says `Can't write sick-1.txt`, but the whole file is there, and another `w` writes the same names to `sick-2.txt`. A `kill -9` during a save leaves a hidden `.sick-1.txt.….saving~` until the next save under that name.
 - **A snapshot that's cut short in its last cell is accepted.** If health is the last column and the cut is just after the comma, that machine is counted as silent. Nothing warns that the last line had no end.
 - **On 80 columns, a machine's details can lose the word `silent`,** as in `13,773 sick  71,941 healthy  14,286 s…`. The numbers were whole. NOTES.md only allows for cuts under 80 columns.
+
+## 2027-01-07, a second look, at 3821759
+Four more bugs, numbered on from those above, worst first. The code hasn't changed since that review.
+
+I ran the built program on a terminal, and tried what that review didn't:
+- **The ranking:** a cause that spans several values, an independent cause among stronger ones, ties, 12 to 150 racks that fail whole, and 40 fleets with random sickness, none of which got a suspect.
+- **Keys and terminals:** keys typed during a ranking, each encoding of Home and End, a paste, eight terminal and color settings, and the menu and details with 33 attributes. Also Ctrl-Z with a resize, Ctrl-C, a hangup, and SIGTERM during a ranking.
+- **Time:** 300 choices in a row took 23 s in all. The slowest start that I could make with about 60 columns and 100,000 machines took 8 s.
+- **Reading:** spaces beside quotes, and the errors for an empty row and for an escape sequence after a cell of two lines.
+
+### Bug 3: the common, innocent attribute is the only suspect, and the real cause is never shown
+**Input:** these 100,000 machines, all in one rack. It's case 1 of the ticket in 9c401d4, with the new version under two names.
+
+| version | os | sick | healthy |
+|-|-|-|-|
+| 2.0 | linux | 4,000 | 36,000 |
+| 2.1 | linux | 4,000 | 36,000 |
+| 1.9 | linux | 0 | 1,500 |
+| 1.9 | bsd | 0 | 18,500 |
+
+**Right answer:** `version=2.0` and `version=2.1`, and not `os=linux`, by rule 7 in NOTES.md. The snapshot clearly tells them apart: all 1,500 Linux machines on 1.9 are healthy, where about 150 would be sick if Linux were to blame (G is 313). That's the evidence by which the ticket called Linux innocent.
+
+**What it did:** it listed `1 os=linux`, and nothing else. After `1i`, it said `Nothing separates the sick from the healthy better than luck would`, and no sick machine was left outside the block. With both versions named 2.0, it rightly lists just that.
+
+This is worse than the first item for the owner above, where the versions still followed. NOTES.md lets a broad attribute come *before* the causes inside it, but here it replaces them. I also drew 12 random fleets with four bad versions, all on Linux, and a good one that's 10% Linux. `os=linux` was first in all 12, and alone in 11.
+
+### Bug 4: an Esc typed during a ranking is lost with the next key, so `w` saves another tile
+**Input:** what this prints. Press `1`, `+`, Esc, `l` and `w`, 0.1 s apart. The choice took 0.4 s here, and Esc and `l` both have to come before it ends.
+
+    print("machine,health,building,row,rack,version", *[f"c{c}" for c in range(56)], sep=",")
+    for i in range(100000):
+        health = "sick" if i % 10 < 2 else "ok"
+        print(f"m{i},{health},b{i // 25000},r,k,{i % 10}" + ",x" * 56)
+
+**Right answer:** Esc zooms out and `l` moves to `rest of b0`, so the file has m1, m11, m21 and so on. That's what happens with `-` in place of Esc at the same speed, or with the keys a second apart.
+
+**What it did:** it ignored both Esc and `l`, and saved `#1 version=0 › b0`: m0, m10, m20 and so on, in 3 runs of 3. The line below the wall names that tile, but the message is the same, `Wrote 2,500 sick machines to sick-1.txt`. On a fleet whose ranking takes seconds, an Esc and a `w` typed 0.4 s apart were both lost.
+
+### Bug 5: a real cause that's independent of the stronger ones is left out
+**Input:** these 100,000 machines, all in one rack.
+
+| version | disk | sick | healthy | rate |
+|-|-|-|-|-|
+| each of A, B, C and D | bad | 19 | 81 | 19% |
+| each of A, B, C and D | good | 1,990 | 17,910 | 10% |
+| E | bad | 2 | 98 | 2% |
+| E | good | 199 | 19,701 | 1% |
+
+**Right answer:** the four versions, and then `disk=bad`. It about doubles the rate in every version, and is far beyond luck (G is 29, where the program asks for 8.6). README.md leaves such a suspect out if it only stands out by overlapping stronger ones, but every version has exactly the same share of bad disks.
+
+**What it did:** it listed only the four versions. `disk=bad` didn't appear after any key of `1111i` either. With every machine's version changed to A, it's listed first.
+
+### Bug 6: a space beside a quoted cell gets the whole snapshot refused
+**Input:**
+
+    machine, health, building, row, rack, vendor
+    web1, sick, n, r1, k1, "Dell, Inc."
+
+**Right answer:** one machine, whose vendor is `Dell, Inc.`, since NOTES.md says that spaces around a cell are ignored.
+
+**What it did:** it refused the file, saying `an unquoted cell contains a quote, on line 2`, and told me to put the cell in quotes. A space after a closing quote is refused too. This is minor, since no wrong answer is given.
+
+### For the owner to decide
+I saw each of these, and don't count them as bugs.
+- **A value that spares its machines isn't found.** With 19 versions of 500 sick and 4,500 healthy machines each, and a patched one with 5,000 healthy, it says `Nothing separates the sick from the healthy better than luck would`. The patched version does, with a G of 1,025.
+- **Racks that fail whole make innocent attributes look guilty.** With 12 of 2,500 racks failing at random, a pair such as `feed=171 + vendor=a` came first in 2 of 6 fleets. With 150, something other than a rack came first in all 6.
+- **Ties with the best can fill the list.** If each half of the best pair is in three columns that agree, those nine pairs are the whole list. A separate failed feed, with 500 of the 1,400 sick machines, isn't in it.
+- **A tie for second place shows only its first column.** If `feed=f7` and `switch=s7` have the same machines, and an unrelated cause is stronger, only the feed is listed, though the switch is as likely to blame.
+- **Long names lose the part that differs.** The grouping menu showed each of 30 columns as `label.topology.kubernetes.exam…`. On 80 columns, a machine's details show `image=registry.example.net/platform/base-image…`, without its version.
