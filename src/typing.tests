@@ -1,4 +1,5 @@
 // What the real main does with keys that arrive together, as they do during a long ranking.
+import io
 import tasks
 import extra/tui
 import server/scenarios { HostProcess, becomes_true, read_file, start_command, write_file }
@@ -60,5 +61,72 @@ test "a quick Esc closes the help or the menu, and the key after it counts" with
     opened = viewer.lines()
     viewer.press("{each("?", "g")}{escape}w")
     expect viewer.lines() == opened[..39] + ["Wrote 5,000 sick machines to sick-1.txt"]
+  })
+}
+
+// Runs the program, with a pause after each burst of keys. Returns its last screen and the contents
+// of the files that it saved, which are removed.
+fn outcome(bursts: [Text]) -> (List<Text>, List<Text>) {
+  viewer = Viewer(80, 12)
+  for burst in bursts { viewer.press(burst) }
+  lines = viewer.lines()
+  viewer.process.signal(:kill)
+
+  var saved = List<Text>()
+  while read_file("sick-{saved.size + 1}.txt") is some(names) {
+    saved.push(names)
+    io.remove("sick-{saved.size}.txt")
+  }
+
+  (lines, saved)
+}
+
+// This has several tiles at each level, and more suspects than a short screen can show.
+fn small_fleet() -> Text {
+  var text = "machine,health,building,row,rack,version\n"
+  for at in 0..480 {
+    word = if at % 15 < 5 { "sick" } else { "ok" }
+    text.add("m{at},{word},b{at / 160},r{at / 80},k{at / 40},{at % 15}\n")
+  }
+
+  text
+}
+
+// The quick typist pauses only where the keys would spell the start of a terminal's own code.
+fn expect_same_at_any_speed(keys: [Text]) {
+  var bursts: List<Text> = [""]
+  for key in keys {
+    if key is "[" | "O" and bursts[bursts.size - 1].ends_with(escape) { bursts.push("") }
+    bursts[bursts.size - 1].add(key)
+  }
+
+  expect outcome(bursts) == outcome(keys)
+}
+
+test "any keys do the same whether they're typed quickly or slowly" (presses: List<(Bool, u8)>)
+    with scenarios {
+  run_as_written()
+  set_time_limit(120s)
+  keyboard = "hjklnN+=-123ioxugw[]?OP_G;é\r\t\x7f".char_list().map(char => "{char}")
+    + ["[A", "[B", "[C", "[D", "OC", "[H", "[F", "[5~", "[6~", "OP"].map(code => "{escape}{code}")
+  var keys = List<Text>()
+  for (follows_escape, choice) in presses.first_items(12) {
+    if follows_escape { keys.push(escape) }
+    keys.push(keyboard[Int(choice) % keyboard.size])
+  }
+
+  scenarios.run(program.main, autostart: false, () => {
+    write_file("fleet.csv", small_fleet())
+    expect_same_at_any_speed(keys + ["w"])
+  })
+}
+
+test "no character is lost after a quick Esc, or takes the keys after it along" with scenarios {
+  run_as_written()
+  set_time_limit(120s)
+  scenarios.run(program.main, autostart: false, () => {
+    write_file("fleet.csv", small_fleet())
+    key = "{Char(u8(each(32..=127)))}"
+    expect_same_at_any_speed(["+", escape, key, each("l", "1", "G"), "w"])
   })
 }
