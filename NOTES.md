@@ -18,6 +18,7 @@
 12. Undoing puts every machine back in the block that it was in, or the leftovers.
 13. A saved file has only machines of the selected tile, each once.
 14. Saving never changes a file that's already there.
+15. Keys do the same however quickly I type them, except where they spell a terminal's own code.
 
 ## Other rules
 - A snapshot is refused whole, with the reason, if it has an unknown health, a repeated or empty machine name, a missing or unnamed column, or no machines. The exit code is 1.

@@ -20,6 +20,8 @@ A zoomable wall of a hundred thousand servers, in the terminal. It ranks the att
 | `[`, `]` | Scroll the suspects |
 | `?`, `q` | Help, quit |
 
+You needn't wait for a ranking, since keys do the same however quickly you type them. The exception is Esc and then `[` or `O`, which is how a terminal's own codes begin. If those arrive within 50 ms, or both during one ranking, they're read as a code, along with the keys that would end it. No key uses Alt, so Alt with a key may act as Esc and then that key.
+
 Red is sick, gray is healthy, and blue is *silent*, which means that the machine didn't report. A dot may stand for many machines. It's red if any of them is sick, and brighter if more are. With fewer than 256 colors, or with NO_COLOR, the dots are marks such as `#`, `·` and `?`, and the selection is `◆` on a sick cell, `◈` on a silent one and `◇` on a healthy one.
 
 A name that's too long for its tile loses the whole words that all the names on that page start and end with, as in `…0017…`. If it's still too long, or is alone on its page, it loses its middle. So two headings can still look alike. Select a tile to read more of its name below the wall.
@@ -100,4 +102,5 @@ The proofs begin from the fleet as it was read, use the program's own test of wh
 - That many columns which agree don't make the ranking much slower.
 - The saved file's name, the messages, and that `w` changes nothing else on the screen.
 - That a saved file is whole or absent when the disk fails or the program is killed, and that two programs that save at once get a file each.
+- That generated keys leave the same screen and save the same files, whether they're typed all at once or slowly.
 - The animation, the keys, and the choice between color and marks.

@@ -12,6 +12,7 @@ import ./demo
 import ./fleet { Fleet }
 import ./shade { Ink }
 import ./snapshot
+import ./typing
 import ./view
 
 // Shows a fleet's health as a wall, and finds what the sick machines share.
@@ -37,12 +38,15 @@ fn load(file: cli.File?) -> Fleet {
 fn run_on_screen(edit app: App) -> ui.Ending {
   ink: Ink = if terminal.palette(:output) is :ansi256 | :true_color { :colors } else { :marks }
 
-  // The mouse is left to the terminal, so that a machine's name can be copied.
-  options = ui.Options { uses_mouse: false }
+  // The mouse is left to the terminal, so that a machine's name can be copied. No key uses Alt, so
+  // Esc with another key close behind it is two keys.
+  options = ui.Options { uses_mouse: false, uses_alt: false }
   (ending, received) = terminal.full_screen(time_to_stop, screen => with ScreenIo = screen.io() {
-    ui.run(edit app, options, (edit draft, edit provider) => with ui.View = edit provider {
-      view.show(edit draft, ink)
-    })
+    with ScreenIo = typing.WithoutReplies {} {
+      ui.run(edit app, options, (edit draft, edit provider) => with ui.View = edit provider {
+        view.show(edit draft, ink)
+      })
+    }
   })
 
   // If a signal stopped the program, it exits by that signal once main has returned.

@@ -130,3 +130,11 @@ test "no character is lost after a quick Esc, or takes the keys after it along" 
     expect_same_at_any_speed(["+", escape, key, each("l", "1", "G"), "w"])
   })
 }
+
+test "a paste and a function key still do nothing" with scenarios {
+  run_as_written()
+  scenarios.run(program.main, autostart: false, () => {
+    write_file("fleet.csv", small_fleet())
+    expect outcome(["{escape}[200~]1P1_w{escape}[201~{escape}OPlw"]) == outcome(["l", "w"])
+  })
+}
