@@ -5,7 +5,7 @@ import ./samples { Server, fleet_of, plain_tally }
 import ./snapshot as reader
 
 // Some machines in one rack, all with the same attributes.
-data Batch { values: Str, sick: Size = 0, healthy: Size = 0, silent: Size = 0 }
+data Batch { values: Text, sick: Size = 0, healthy: Size = 0, silent: Size = 0 }
 
 fn ranked(snapshot: Fleet) -> List<Text> {
   rank(snapshot, snapshot.machines).map(each => each.condition.describe(snapshot))
@@ -215,6 +215,35 @@ test "a weak cause inside a broad one is still listed when a third cause divides
     Batch { values: "old,hot,-", sick: 200, healthy: 800 },
     Batch { values: "old,cool,-", healthy: 1000 },
   ]).has("z=weak")
+}
+
+test "a common attribute isn't listed after four causes for the places where it was unlucky" {
+  set_time_limit(120s)
+  var batches = List<Batch>()
+  for (bad, linux, bsd) in [
+    ("", (365, 34_545), (57, 6122)),
+    ("a", (1149, 7554), (199, 1345)),
+    ("b", (1043, 7665), (211, 1355)),
+    ("c", (968, 7664), (200, 1379)),
+    ("d", (1162, 8616), (39, 496)),
+    ("ab", (542, 1604), (90, 305)),
+    ("ac", (527, 1595), (94, 290)),
+    ("ad", (565, 1842), (30, 96)),
+    ("bc", (512, 1690), (94, 291)),
+    ("bd", (530, 1837), (26, 81)),
+    ("cd", (543, 1930), (36, 101)),
+    ("abc", (181, 347), (36, 53)),
+    ("abd", (203, 386), (13, 23)),
+    ("acd", (210, 403), (11, 15)),
+    ("bcd", (185, 373), (10, 24)),
+    ("abcd", (57, 76), (4, 5)),
+  ] {
+    values = ["a", "b", "c", "d"].map(name => if bad.contains(name) { "bad" } else { "good" })
+    batches.push(Batch { values: "linux,{values.join(",")}", sick: linux.0, healthy: linux.1 })
+    batches.push(Batch { values: "bsd,{values.join(",")}", sick: bsd.0, healthy: bsd.1 })
+  }
+
+  expect ranked(fleet_of_batches(batches, "os,a,b,c,d")) == ["a=bad", "b=bad", "c=bad", "d=bad"]
 }
 
 test "the demo's four faults are found, and nothing else" {
