@@ -466,3 +466,55 @@ test "once the real causes are listed, nothing follows that the snapshot tells f
     }
   }
 }
+
+fn rounded(count: F64) -> Size {
+  count.round().to_int(0, 1_000_000) else panic("it's a count")
+}
+
+fn numbered(name: Str, count: Size) -> List<Text> { List.filled_by(count, at => "{name}{at}") }
+
+// Returns each way to answer this many questions, with all false first.
+fn combinations(count: Size) -> List<List<Bool>> {
+  List.filled_by(1 << count, bits => List.filled_by(count, at => (bits >> at) % 2 == 1))
+}
+
+// Each cause is on half of the machines, and adds to their rate of sickness. The innocent
+// attributes do nothing, but go with the weakest cause. Among machines with the same causes, those
+// with no innocent attribute stray from the rate by up to `luck` standard deviations, which evens
+// out over the fleet.
+fn fleet_with_causes(edit rng: random.Rng, causes: Size, innocents: Size, luck: F64) -> Fleet {
+  strengths = List.filled_by(causes, _ => 0.08 + 0.06 * rng.float()).sorted()
+  usual_share = 0.5 + 0.35 * rng.float()
+  var batches = List<Batch>(), strayed = 0.0
+  for bad in combinations(causes) {
+    rate = 0.02 + List.filled_by(causes, at => if bad[at] { strengths[at] } else { 0.0 }).sum()
+    share = if bad[0] { 0.95 } else { usual_share }
+    var owed = 0.0
+    for at, others in combinations(innocents) {
+      var size = F64(25_600 >> causes)
+      for has in others {
+        size = (size * if has { share } else { 1.0 - share }).round()
+      }
+
+      variance = if at == 0 { size * rate * (1.0 - rate) * share } else { 0.0 }
+      distance = min(luck * rng.float() * variance.sqrt(), variance)
+      stray = if strayed > 0.0 { -distance } else { distance }
+      sick = rounded(size * rate + owed + stray)
+      owed += size * rate - F64(sick)
+      strayed += stray
+      values = (bad + others).map(has => "{has}").join(",")
+      batches.push(Batch { values, sick, healthy: rounded(size) - sick })
+    }
+  }
+
+  fleet_of_batches(batches, (numbered("cause", causes) + numbered("innocent", innocents)).join(","))
+}
+
+test "luck that evens out puts nothing after the real causes, however many they are" (seed: u64) {
+  set_time_limit(120s)
+  var rng = random.new(seed)
+  causes = 2 + rng.below(5)
+  suspects = ranked(fleet_with_causes(edit rng, causes, innocents: 1, luck: 2.0))
+  before_last = suspects[..suspects.size - 1]
+  expect not numbered("cause", causes).all(name => before_last.has("{name}=true"))
+}
