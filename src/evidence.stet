@@ -31,6 +31,42 @@ const margin = 2.0
 // some will have two or three sick machines by luck alone.
 pub fn needed(choices: F64) -> F64 { choices.ln() + margin }
 
+// Some machines, and the others that are like them.
+pub data Comparison { part: Tally, rest: Tally }
+
+fn Comparison.whole(self) -> Tally { @part.plus(@rest) }
+
+// Returns false if the part couldn't have been any more or less sick than the rest.
+fn Comparison.is_telling(self) -> Bool {
+  @part.reported() > 0 and @rest.reported() > 0 and @whole().sick > 0 and @whole().healthy > 0
+}
+
+// Returns whether the parts are sicker than luck would make them, either taken together or in one
+// comparison alone. That one needs more weight, since it's the best of several.
+pub fn beats_luck(comparisons: [Comparison], weight_needed: F64) -> Bool {
+  telling = comparisons.filter(each => each.is_telling())
+  needed_alone = weight_needed + F64(telling.size).ln()
+  weigh_together(telling) >= weight_needed
+    or telling.any(each => weigh(each.part, each.whole()) >= needed_alone)
+}
+
+// Adding up the weights would count each part's bad luck and never its good luck. So this adds up
+// how many more are sick than expected, and weighs that excess by Bennett's inequality: luck gives
+// a weight of w with a chance of at most e to the -w.
+fn weigh_together(telling: [Comparison]) -> F64 {
+  var excess = 0.0, variance = 0.0
+  for each in telling {
+    size = F64(each.whole().reported())
+    rate = F64(each.whole().sick) / size
+    expected = rate * F64(each.part.reported())
+    excess += F64(each.part.sick) - expected
+    variance += expected * (1.0 - rate) * F64(each.rest.reported()) / (size - 1.0)
+  }
+
+  if excess <= 0.0 { return 0.0 }
+  (variance + excess) * (1.0 + excess / variance).ln() - excess
+}
+
 test "a perfect split of 2 sick from 2 healthy machines weighs 4 ln 2" {
   expect weigh(Tally { sick: 2 }, Tally { sick: 2, healthy: 2 }).to_fixed(4) == "2.7726"
 }
@@ -46,4 +82,18 @@ test "silent machines don't change the weight" (inside: u16, outside: u16) {
   part = Tally { sick: 8, healthy: 2, silent: inside }
   whole = Tally { sick: 9, healthy: 91, silent: Int(inside) + outside }
   expect weigh(part, whole) == weigh(Tally { ..part, silent: 0 }, Tally { ..whole, silent: 0 })
+}
+
+test "parts that are a little sicker add up, unless others make up for them" {
+  (worse, better) = (Tally { sick: 15, healthy: 85 }, Tally { sick: 10, healthy: 90 })
+  sicker = List.filled(20, Comparison { part: worse, rest: better })
+  expect beats_luck(sicker, 5.0) and not beats_luck(sicker[..1], 5.0)
+  expect not beats_luck(sicker + List.filled(20, Comparison { part: better, rest: worse }), 5.0)
+  expect not beats_luck([], 5.0)
+}
+
+test "one clear comparison isn't drowned by a large one that shows nothing" {
+  half_sick = Tally { sick: 5000, healthy: 5000 }
+  clear = Comparison { part: Tally { sick: 10, healthy: 90 }, rest: Tally { healthy: 5000 } }
+  expect beats_luck([Comparison { part: half_sick, rest: half_sick }, clear], 5.0)
 }

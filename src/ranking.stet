@@ -1,6 +1,6 @@
 // Searches for the features, and pairs of features, that best separate sick machines from healthy
 // ones.
-import ./evidence
+import ./evidence { Comparison }
 import ./fleet { FeatureId, Fleet, Machine }
 import ./health { Tally }
 import ./suspect { Condition, Suspect }
@@ -126,7 +126,7 @@ fn Search.without_echoes(self, strongest_first: [Candidate]) -> List<Condition> 
   var listed = List<Condition>()
 
   // `broad` goes by the first listed condition that a machine meets, so it can't see a cause that's
-  // inside another. `fine` goes by all of them. That spreads the evidence thin, so it's added up.
+  // inside another. `fine` goes by all of them.
   var broad = Layers.new(@machines, @whole), fine = Layers.new(@machines, @whole)
   for candidate in strongest_first {
     if listed.size == max_suspects { break }
@@ -134,7 +134,7 @@ fn Search.without_echoes(self, strongest_first: [Candidate]) -> List<Condition> 
     needed = @weight_needed(candidate.condition)
     is_rival = strongest_first[0].weight - candidate.weight <= rival_gap
     stands_alone = broad.weights(@machines, members).any(weight => weight >= needed)
-      and fine.weights(@machines, members).sum() >= needed
+      and evidence.beats_luck(fine.compare(@machines, members), needed)
 
     if is_rival or stands_alone {
       listed.push(candidate.condition)
@@ -164,6 +164,15 @@ fn Layers.weights(self, machines: [Machine], members: [Size]) -> List<F64> {
   var parts = List.filled(@tallies.size, Tally {})
   for at in members { parts[@layer_of[at]].add(machines[at].health) }
   List.filled_by(parts.size, layer => evidence.weigh(parts[layer], @tallies[layer]))
+}
+
+// Compares the members with the other machines of each layer.
+fn Layers.compare(self, machines: [Machine], members: [Size]) -> List<Comparison> {
+  var parts = List.filled(@tallies.size, Tally {})
+  for at in members { parts[@layer_of[at]].add(machines[at].health) }
+  List.filled_by(parts.size, layer => {
+    Comparison { part: parts[layer], rest: @tallies[layer].without(parts[layer]) }
+  })
 }
 
 // Moves the members that are still in layer 0 to a new layer.

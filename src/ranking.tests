@@ -301,14 +301,33 @@ fn stands_alone(trial: Trial, stronger: [Trial], reporting: [Machine]) -> Bool {
 // Returns whether the trial still beats luck if each machine is compared only with those that have
 // just the same stronger suspects.
 fn adds_evidence(trial: Trial, stronger: [Trial], reporting: [Machine]) -> Bool {
-  var sum = 0.0
-  for _, alike in reporting.group_by(
-    machine => stronger.map(each => each.members.has(machine.name))
-  ) {
-    sum += plain_weight(alike.filter(machine => trial.members.has(machine.name)), alike)
+  plain_beats_luck(
+    alike_in(stronger, reporting).map(alike => {
+      (alike.filter(machine => trial.members.has(machine.name)), alike)
+    }),
+    trial.needed,
+  )
+}
+
+fn alike_in(trials: [Trial], machines: [Machine]) -> List<List<Machine>> {
+  machines.group_by(machine => trials.map(each => each.members.has(machine.name))).values()
+}
+
+// Each group is a part, and the whole that it's in.
+fn plain_beats_luck(groups: [(List<Machine>, List<Machine>)], needed: F64) -> Bool {
+  var weights = List<F64>(), excess = 0.0, variance = 0.0
+  for (part, whole) in groups {
+    (inside, all, size) = (plain_tally(part), plain_tally(whole), whole.size)
+    margins = part.size * (size - part.size) * all.sick * all.healthy
+    if margins == 0 { continue }
+    weights.push(plain_weight(part, whole))
+    excess += F64(inside.sick * all.healthy - inside.healthy * all.sick) / F64(size)
+    variance += F64(margins) / F64(size * size * (size - 1))
   }
 
-  sum >= trial.needed
+  ratio = 1.0 + excess / variance
+  (excess > 0.0 and variance * (ratio * ratio.ln() - ratio + 1.0) >= needed)
+    or weights.any(weight => weight - F64(weights.size).ln() >= needed)
 }
 
 fn plain_ranking(snapshot: Fleet, machines: [Machine]) -> List<Condition> {
