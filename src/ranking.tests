@@ -246,6 +246,22 @@ test "a common attribute isn't listed after four causes for the places where it 
   expect ranked(fleet_of_batches(batches, "os,a,b,c,d")) == ["a=bad", "b=bad", "c=bad", "d=bad"]
 }
 
+test "a cause that doubles the rate in every version follows the bad versions" {
+  set_time_limit(120s)
+  var batches: List<Batch> = [
+    Batch { values: "E,bad", sick: 2, healthy: 98 },
+    Batch { values: "E,good", sick: 199, healthy: 19_701 },
+  ]
+
+  for version in ["A", "B", "C", "D"] {
+    batches.push(Batch { values: "{version},bad", sick: 19, healthy: 81 })
+    batches.push(Batch { values: "{version},good", sick: 1990, healthy: 17_910 })
+  }
+
+  expect ranked(fleet_of_batches(batches, "version,disk"))
+    == ["version=A", "version=B", "version=C", "version=D", "disk=bad"]
+}
+
 test "the demo's four faults are found, and nothing else" {
   set_time_limit(120s)
   expect ranked(reader.parse(demo.snapshot()))
