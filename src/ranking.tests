@@ -553,3 +553,33 @@ test "luck that evens out puts nothing after the real causes, however many they 
   before_last = suspects[..suspects.size - 1]
   expect not numbered("cause", causes).all(name => before_last.has("{name}=true"))
 }
+
+fn batch_at(values: Str, size: Size, rate: F64) -> Batch {
+  sick = rounded(F64(size) * rate)
+  Batch { values, sick, healthy: size - sick }
+}
+
+fn plain_g(snapshot: Fleet, feature: Str) -> F64 {
+  id = List.filled_by(snapshot.features.size, at => snapshot.describe(at)).find(feature)
+    else panic("no machine has {feature}")
+  2.0 * plain_weight(snapshot.machines.filter(each => each.features.has(id)), snapshot.machines)
+}
+
+// Every version has the same share of bad disks, so none of their G comes from an overlap. They may
+// do harm in only some versions, so they may be listed in a pair.
+test "a clear cause that overlaps nothing is listed, however it's divided" (seed: u64) {
+  set_time_limit(120s)
+  var rng = random.new(seed), batches = List<Batch>()
+  bad_disks = 20 + rng.below(80)
+  for version in 0..2 + rng.below(7) {
+    rate = if version == 0 { 0.01 } else { 0.2 + 0.01 * rng.float() }
+    factor = if rng.chance(0.2) { 1.0 } else { 1.5 + 0.5 * rng.float() }
+    batches.push(batch_at("{version},bad", bad_disks, rate * factor))
+    batches.push(batch_at("{version},good", 5000, rate))
+  }
+
+  snapshot = fleet_of_batches(batches, "version,disk")
+  if plain_g(snapshot, "disk=bad") >= 15.0 {
+    expect ranked(snapshot).any(name => name.contains("disk=bad"))
+  }
+}
