@@ -124,22 +124,15 @@ type Layers { layer_of: List<Size>, tallies: List<Tally> }
 // candidate's machines only with others in the same layer.
 fn Search.without_echoes(self, strongest_first: [Candidate]) -> List<Condition> {
   var listed = List<Condition>()
-
-  // `broad` goes by the first listed condition that a machine meets, so it can't see a cause that's
-  // inside another. `fine` goes by all of them.
-  var broad = Layers.new(@machines, @whole), fine = Layers.new(@machines, @whole)
+  var layers = Layers.new(@machines, @whole)
   for candidate in strongest_first {
     if listed.size == max_suspects { break }
     members = @members(candidate.condition)
     needed = @weight_needed(candidate.condition)
     is_rival = strongest_first[0].weight - candidate.weight <= rival_gap
-    stands_alone = broad.weights(@machines, members).any(weight => weight >= needed)
-      and evidence.beats_luck(fine.compare(@machines, members), needed)
-
-    if is_rival or stands_alone {
+    if is_rival or evidence.beats_luck(layers.compare(@machines, members), needed) {
       listed.push(candidate.condition)
-      broad.add(@machines, members)
-      fine.split(@machines, members)
+      layers.split(@machines, members)
     }
   }
 
@@ -159,13 +152,6 @@ fn Layers.new(machines: [Machine], whole: Tally) -> Layers {
   Layers { layer_of: List.filled(machines.size, 0), tallies: [whole] }
 }
 
-// Returns the members' weight within each layer.
-fn Layers.weights(self, machines: [Machine], members: [Size]) -> List<F64> {
-  var parts = List.filled(@tallies.size, Tally {})
-  for at in members { parts[@layer_of[at]].add(machines[at].health) }
-  List.filled_by(parts.size, layer => evidence.weigh(parts[layer], @tallies[layer]))
-}
-
 // Compares the members with the other machines of each layer.
 fn Layers.compare(self, machines: [Machine], members: [Size]) -> List<Comparison> {
   var parts = List.filled(@tallies.size, Tally {})
@@ -173,19 +159,6 @@ fn Layers.compare(self, machines: [Machine], members: [Size]) -> List<Comparison
   List.filled_by(parts.size, layer => {
     Comparison { part: parts[layer], rest: @tallies[layer].without(parts[layer]) }
   })
-}
-
-// Moves the members that are still in layer 0 to a new layer.
-fn Layers.add(edit self, machines: [Machine], members: [Size]) {
-  var moved = Tally {}
-  for at in members {
-    if @layer_of[at] != 0 { continue }
-    @layer_of[at] = @tallies.size
-    moved.add(machines[at].health)
-  }
-
-  @tallies[0] = @tallies[0].without(moved)
-  @tallies.push(moved)
 }
 
 // Divides every layer in two, by moving its members to a new layer.

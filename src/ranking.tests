@@ -303,17 +303,6 @@ fn plain_trials(snapshot: Fleet, reporting: [Machine]) -> List<Trial> {
   (singles + pairs).filter(trial => trial.weight >= trial.needed).sorted_by(trial => -trial.weight)
 }
 
-// Returns whether the trial still beats luck among the machines of one stronger suspect, or among
-// those of none. A machine goes with the first suspect that it has.
-fn stands_alone(trial: Trial, stronger: [Trial], reporting: [Machine]) -> Bool {
-  layers = reporting.group_by(
-    machine => stronger.find_where(each => each.members.has(machine.name)) else -1
-  )
-  layers.any((_, layer) => {
-    plain_weight(layer.filter(machine => trial.members.has(machine.name)), layer) >= trial.needed
-  })
-}
-
 // Returns whether the trial still beats luck if each machine is compared only with those that have
 // just the same stronger suspects.
 fn adds_evidence(trial: Trial, stronger: [Trial], reporting: [Machine]) -> Bool {
@@ -352,7 +341,7 @@ fn plain_ranking(snapshot: Fleet, machines: [Machine]) -> List<Condition> {
   for trial in plain_trials(snapshot, reporting) {
     if listed.is_empty()
         or 2.0 * trial.weight >= 2.0 * listed[0].weight - 10.0
-        or (stands_alone(trial, listed, reporting) and adds_evidence(trial, listed, reporting)) {
+        or adds_evidence(trial, listed, reporting) {
       listed.push(trial)
     }
   }
