@@ -262,6 +262,25 @@ test "a cause that doubles the rate in every version follows the bad versions" {
     == ["version=A", "version=B", "version=C", "version=D", "disk=bad"]
 }
 
+test "a cause is paired with Linux if it's worse there, and not because of a weaker cause" {
+  set_time_limit(120s)
+  (sick_on_bsd, expected) = each(
+    (1200, "version=new, firmware=new"),
+    (800, "version=new, version=new + os=linux, firmware=new"),
+  )
+
+  batches = [
+    Batch { values: "new,new,linux", sick: 2000, healthy: 2000 },
+    Batch { values: "new,old,linux", sick: 3600, healthy: 8400 },
+    Batch { values: "new,old,bsd", sick: sick_on_bsd, healthy: 4000 - sick_on_bsd },
+    Batch { values: "old,new,linux", sick: 3200, healthy: 12_800 },
+    Batch { values: "old,old,linux", healthy: 48_000 },
+    Batch { values: "old,old,bsd", healthy: 16_000 },
+  ]
+
+  expect ranked(fleet_of_batches(batches, "version,firmware,os")).join(", ") == expected
+}
+
 test "the demo's four faults are found, and nothing else" {
   set_time_limit(120s)
   expect ranked(reader.parse(demo.snapshot()))
