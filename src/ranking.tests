@@ -591,3 +591,43 @@ test "a clear cause that overlaps nothing is listed, however it's divided" (seed
     expect ranked(snapshot).any(name => name.contains("disk=bad"))
   }
 }
+
+// Returns the suspects that aren't the best or its rivals.
+fn after_rivals(snapshot: Fleet) -> List<Text> {
+  suspects = rank(snapshot, snapshot.machines)
+  g_statistics = suspects.map(each => 2.0 * evidence.weigh(each.matching, each.among))
+  rivals = g_statistics.count(g => g >= g_statistics[0] - 10.0)
+  suspects[rivals..].map(each => each.condition.describe(snapshot))
+}
+
+// The innocent pairs could fill the list before the weakest cause's turn.
+test "all of the real causes are listed, and nothing else but the best and its rivals" (seed: u64) {
+  set_time_limit(120s)
+  var rng = random.new(seed)
+  causes = numbered("cause", 2 + rng.below(5)).map(name => "{name}=true")
+  innocents = 1 + rng.below(3)
+  snapshot = fleet_with_causes(edit rng, causes.size, innocents, luck: 0.0)
+  expect Set.of(ranked(snapshot)).has_all(Set.of(causes))
+  expect after_rivals(snapshot).filter(name => not causes.has(name)) == []
+}
+
+test "a pair of two listed causes is listed just if they're worse together than their sum" (
+  seed: u64,
+) {
+  set_time_limit(120s)
+  var rng = random.new(seed)
+  (x_rate, y_rate) = (0.1 + 0.3 * rng.float(), 0.03 + 0.03 * rng.float())
+  (extra, expected) = each((0.0, "x=bad, y=bad"), (0.4, "x=bad, x=bad + y=bad, y=bad"))
+  kinds: List<(Str, Size, F64)> = [
+    ("bad,bad", 2000, x_rate + y_rate + extra),
+    ("bad,ok", 6000, x_rate),
+    ("ok,bad", 6000, y_rate),
+    ("ok,ok", 18_000, 0.0),
+  ]
+
+  snapshot = fleet_of_batches(kinds.flat_map(((values, size, rate)) => {
+    [batch_at("{values},ok", size, rate), batch_at("{values},worst", size / 5, 1.0)]
+  }))
+
+  expect after_rivals(snapshot).sorted().join(", ") == expected
+}
