@@ -1,8 +1,9 @@
 // Searches for the features, and pairs of features, that best separate sick machines from healthy
 // ones.
-import ./evidence { Comparison }
+import ./evidence
 import ./fleet { FeatureId, Fleet, Machine }
 import ./health { Tally }
+import ./layers { Census, Layers }
 import ./suspect { Condition, Suspect }
 
 // There's a digit key for each.
@@ -27,13 +28,18 @@ type Search {
 // A condition whose weight is more than luck would give it.
 type Candidate { condition: Condition, weight: F64 }
 
+// The strongest come first. Among equals, a single feature comes before a pair.
+fn Candidate.order(self) -> (F64, Bool, FeatureId, FeatureId) {
+  (-@weight, @condition.is_pair(), @condition.first, @condition.second else 0)
+}
+
 // Returns the best suspects among these machines of the fleet, with the strongest first.
 pub fn rank(snapshot: Fleet, machines: [Machine]) -> List<Suspect> {
   claim every each in result { each.is_counted_among(machines) }
 
   search = Search.new(snapshot, machines)
   var candidates = search.singles() + search.pairs()
-  candidates.sort_by(candidate => -candidate.weight)
+  candidates.sort_by(candidate => candidate.order())
   search.without_echoes(candidates).map(condition => {
     suspect.assess(condition, machines)
       else panic("a candidate's machines are sicker than the rest")
@@ -116,27 +122,83 @@ fn Search.weight_needed(self, condition: Condition) -> F64 {
   evidence.needed(@choices[condition.first] * second_choices)
 }
 
-// The machines, divided by the listed conditions. Layer 0 meets none.
-type Layers { layer_of: List<Size>, tallies: List<Tally> }
-
-// An echo only stands out because it overlaps stronger candidates. If a power feed fails, each of
-// its racks is one, and so is a common vendor who happened to supply them. To tell, this compares a
-// candidate's machines only with others in the same layer.
+// An echo only stands out because it overlaps other suspects. If a power feed fails, each of its
+// racks is one, and so is a common vendor who happened to supply them.
 fn Search.without_echoes(self, strongest_first: [Candidate]) -> List<Condition> {
-  var listed = List<Condition>()
-  var layers = Layers.new(@machines, @whole)
-  for candidate in strongest_first {
-    if listed.size == max_suspects { break }
-    members = @members(candidate.condition)
-    needed = @weight_needed(candidate.condition)
-    is_rival = strongest_first[0].weight - candidate.weight <= rival_gap
-    if is_rival or evidence.beats_luck(layers.compare(@machines, members), needed) {
-      listed.push(candidate.condition)
-      layers.split(@machines, members)
-    }
+  var lineup = @line_up([]), seen = Set<List<Condition>>(), turn = 0, end = strongest_first.size
+
+  // One that was left out may stand out once a weaker one is listed. So the candidates take turns
+  // until a whole round gives no new list, which also stops any that keep replacing each other.
+  while turn < end {
+    @offer(edit lineup, strongest_first[turn % strongest_first.size])
+    if seen.add(lineup.conditions()) { end = turn + strongest_first.size }
+    turn += 1
   }
 
-  listed
+  lineup.conditions()
+}
+
+// The suspects so far, with the strongest first, and the machines divided by them in that order.
+type Lineup { listed: List<Candidate>, layers: Layers }
+
+fn Search.line_up(self, listed: [Candidate]) -> Lineup {
+  var layers = Layers.new(@whole)
+  for each in listed { layers.split(@machines, @members(each.condition)) }
+  Lineup { listed, layers }
+}
+
+fn Lineup.conditions(self) -> List<Condition> { @listed.map(each => each.condition) }
+
+fn Lineup.strongest_with(self, newcomer: Candidate) -> List<Candidate> {
+  copy (@listed + [newcomer]).sorted_by(each => each.order()).first_items(max_suspects)
+}
+
+// Lists the newcomer unless it's an echo, and takes out the suspects that it shows to be echoes.
+fn Search.offer(self, edit lineup: Lineup, newcomer: Candidate) {
+  if lineup.listed.has(newcomer) { return }
+
+  // A weak candidate may make room for itself in a full list, but there are too many pairs to try.
+  if newcomer.condition.is_pair() and not lineup.strongest_with(newcomer).has(newcomer) { return }
+
+  while @last_echo(lineup, newcomer) is some(place) {
+    if place == lineup.listed.size { return }
+    lineup = @line_up(lineup.listed[..place] + lineup.listed[place + 1..])
+  }
+
+  listed = lineup.strongest_with(newcomer)
+  if listed.has(newcomer) { lineup = @line_up(listed) }
+}
+
+// Puts the newcomer after the listed suspects, and returns the place of the last one that the
+// others account for. To tell, this compares its machines only with those that are alike in all the
+// others.
+fn Search.last_echo(self, lineup: Lineup, newcomer: Candidate) -> Size? {
+  all = lineup.listed + [newcomer]
+  census = lineup.layers.census_with(@machines, @members(newcomer.condition))
+  for place, each in reverse all {
+    needed = @weight_needed(each.condition)
+    stays = all[0].weight - each.weight <= rival_gap
+      or evidence.beats_luck(census.compare(place), needed)
+      or (each != newcomer and exceeds_listed_halves(census, all, place, needed))
+
+    if not stays { return place }
+  }
+
+  none
+}
+
+// If both halves of a pair are listed, no machine without the pair is like one with it. Then the
+// halves account for it if they can be told apart, and it's no worse than their sum.
+fn exceeds_listed_halves(census: Census, all: [Candidate], place: Size, needed: F64) -> Bool {
+  pair = all[place].condition
+  second = pair.second else return false
+  halves = [pair.first, second].filter_map(first => {
+    all.find_where(each => each.condition == Condition { first })
+  })
+
+  [one, other] = halves else return false
+  comparisons = census.compare_with_sum(place, one, other)
+  comparisons.is_empty() or evidence.beats_luck(comparisons, needed)
 }
 
 // Returns the positions of the machines that meet the condition. Thousands of pairs may get this
@@ -146,29 +208,4 @@ fn Search.members(self, condition: Condition) -> List<Size> {
   var has_second = List.filled(@machines.size, false)
   for at in @owners[second] { has_second[at] = true }
   @owners[condition.first].filter(at => has_second[at])
-}
-
-fn Layers.new(machines: [Machine], whole: Tally) -> Layers {
-  Layers { layer_of: List.filled(machines.size, 0), tallies: [whole] }
-}
-
-// Compares the members with the other machines of each layer.
-fn Layers.compare(self, machines: [Machine], members: [Size]) -> List<Comparison> {
-  var parts = List.filled(@tallies.size, Tally {})
-  for at in members { parts[@layer_of[at]].add(machines[at].health) }
-  List.filled_by(parts.size, layer => {
-    Comparison { part: parts[layer], rest: @tallies[layer].without(parts[layer]) }
-  })
-}
-
-// Divides every layer in two, by moving its members to a new layer.
-fn Layers.split(edit self, machines: [Machine], members: [Size]) {
-  var moved = List.filled(@tallies.size, Tally {})
-  for at in members {
-    moved[@layer_of[at]].add(machines[at].health)
-    @layer_of[at] += moved.size
-  }
-
-  for layer, part in moved { @tallies[layer] = @tallies[layer].without(part) }
-  @tallies.extend(moved)
 }

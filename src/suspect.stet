@@ -7,6 +7,8 @@ import ./health { Health, Tally }
 // One feature, or a pair that a machine has to have both of.
 pub data Condition { first: FeatureId, second: FeatureId? = none }
 
+pub fn Condition.is_pair(self) -> Bool { @second is not none }
+
 pub fn Condition.matches(self, machine: Machine) -> Bool {
   machine.features.has(@first) and (@second is not some(second) or machine.features.has(second))
 }
