@@ -281,6 +281,30 @@ test "a cause is paired with Linux if it's worse there, and not because of a wea
   expect ranked(fleet_of_batches(batches, "version,firmware,os")).join(", ") == expected
 }
 
+test "two bad versions follow Linux, unless Linux is as sick on the good one" {
+  set_time_limit(120s)
+  (sick, expected) = each((0, "os=linux version=2.0 version=2.1"), (150, "os=linux"))
+  batches = [
+    Batch { values: "2.0,linux", sick: 4000, healthy: 36_000 },
+    Batch { values: "2.1,linux", sick: 4000, healthy: 36_000 },
+    Batch { values: "1.9,linux", sick, healthy: 1500 - sick },
+    Batch { values: "1.9,bsd", healthy: 18_500 },
+  ]
+
+  expect ranked(fleet_of_batches(batches, "version,os")).join(" ") == expected
+}
+
+test "four bad versions all follow Linux" {
+  set_time_limit(120s)
+  bad = numbered("2.", 4).map(name => Batch { values: "{name},linux", sick: 2000, healthy: 18_000 })
+  good = [
+    Batch { values: "1.9,linux", healthy: 2000 },
+    Batch { values: "1.9,bsd", healthy: 18_000 },
+  ]
+  expect ranked(fleet_of_batches(bad + good, "version,os")).join(" ")
+    == "os=linux version=2.0 version=2.1 version=2.2 version=2.3"
+}
+
 test "the demo's four faults are found, and nothing else" {
   set_time_limit(120s)
   expect ranked(reader.parse(demo.snapshot()))
