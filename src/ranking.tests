@@ -731,3 +731,40 @@ test "a pair of two listed causes is listed just if they're worse together than 
 
   expect after_rivals(snapshot).sorted().join(", ") == expected
 }
+
+test "any number of bad values inside a broad one are listed, just if they're to blame" (
+  seed: u64,
+) {
+  set_time_limit(120s)
+  var rng = random.new(seed)
+  (count, rate, is_linux_bad) = (2 + rng.below(11), 0.4 + 0.4 * rng.float(), each(false, true))
+  versions = numbered("v", count)
+  bad = versions.map(name => batch_at("{name},linux", 500 + rng.below(1500), rate))
+  good = [
+    batch_at("old,linux", 60 + rng.below(200), if is_linux_bad { rate } else { 0.0 }),
+    batch_at("old,bsd", 800 * count, 0.0),
+  ]
+
+  suspects = ranked(fleet_of_batches(bad + good, "version,os"))
+  expect suspects[0] == "os=linux"
+    and suspects[1..].all(name => versions.has(name.trim_prefix("version=")))
+  expect suspects.size == if is_linux_bad { 1 } else { min(1 + count, 9) }
+}
+
+// Luck decides which racks stand out, so those that don't are healthier than a fair sample.
+test "the unluckiest racks of a failed building are seldom listed after it" {
+  set_time_limit(120s)
+  var false_alarms = 0
+  for seed in 0..40 {
+    var rng = random.new(seed)
+    var batches: List<Batch> = [Batch { values: "ok,all,-", healthy: 24_000 }]
+    for rack in 0..200 {
+      sick = List.filled_by(40, _ => rng.chance(0.5)).count(is_sick => is_sick)
+      batches.push(Batch { values: "failed,{rack},-", sick, healthy: 40 - sick })
+    }
+
+    if ranked_batches(batches) != ["x=failed"] { false_alarms += 1 }
+  }
+
+  expect false_alarms <= 1
+}
