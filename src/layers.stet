@@ -6,7 +6,7 @@ import ./fleet { Machine }
 import ./health { Tally }
 
 // A suspect's `members` are the positions of its machines.
-pub type Layers { layer_of: List<Size>, census: Census }
+pub type Layers { layer_of: List<Size>, pub readonly census: Census }
 
 // A tally for each layer.
 pub type Census { tallies: List<Tally> }
@@ -18,22 +18,18 @@ pub fn Layers.new(whole: Tally) -> Layers {
 // Divides every layer in two, by one more suspect.
 pub fn Layers.split(edit self, machines: [Machine], members: [Size]) {
   bit = @census.tallies.size
-  @census = @census_with(machines, members)
+  @census = @census.split(@count(machines, members))
   for at in members { @layer_of[at] += bit }
 }
 
-// Returns the census that there would be after a split.
-pub fn Layers.census_with(self, machines: [Machine], members: [Size]) -> Census {
-  @census.split(@count(machines, members))
-}
-
-fn Layers.count(self, machines: [Machine], members: [Size]) -> Census {
+pub fn Layers.count(self, machines: [Machine], members: [Size]) -> Census {
   var tallies = List.filled(@census.tallies.size, Tally {})
   for at in members { tallies[@layer_of[at]].add(machines[at].health) }
   Census { tallies }
 }
 
-fn Census.split(self, moved: Census) -> Census {
+// Returns this census divided by one more suspect, whose machines `moved` counts.
+pub fn Census.split(self, moved: Census) -> Census {
   left = List.filled_by(@tallies.size, layer => @tallies[layer].without(moved.tallies[layer]))
   Census { tallies: left + moved.tallies }
 }
@@ -48,10 +44,11 @@ fn Census.layers_of(self, place: Size) -> List<Size> {
   found
 }
 
-// Compares each of a suspect's layers with the one that only differs in not having it.
-pub fn Census.compare(self, place: Size) -> List<Comparison> {
+// Compares each of a suspect's layers with the layer of `others` that only differs in not having
+// it.
+pub fn Census.compare(self, place: Size, others: Census) -> List<Comparison> {
   @layers_of(place).map(layer => {
-    Comparison { part: @tallies[layer], rest: @tallies[layer - (1 << place)] }
+    Comparison { part: @tallies[layer], rest: others.tallies[layer - (1 << place)] }
   })
 }
 

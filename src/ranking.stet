@@ -1,7 +1,8 @@
 // Searches for the features, and pairs of features, that best separate sick machines from healthy
 // ones.
+import bitset { BitSet }
 import ./evidence
-import ./fleet { FeatureId, Fleet, Machine }
+import ./fleet { AttributeId, Feature, FeatureId, Fleet, Machine }
 import ./health { Tally }
 import ./layers { Census, Layers }
 import ./suspect { Condition, Suspect }
@@ -14,15 +15,23 @@ pub const max_suspects = 9
 // the same machines.
 const rival_gap = 5.0
 
+// The values that don't beat luck are partly the lucky ones, so it takes this many times the weight
+// to stand out from those alone.
+const unsuspected_factor = 2.0
+
 // The machines to explain, and what's worked out about them once for the whole search.
 type Search {
   machines: [Machine],
   whole: Tally,
   // These have an entry for each feature. `choices` is how many others were as likely to be tried.
+  features: [Feature],
   tallies: List<Tally>,
   choices: List<F64>,
   // The positions in `machines` of those that have the feature.
   owners: List<List<Size>>,
+  // Where several values of an attribute beat luck, the positions of the machines with none of
+  // them.
+  unsuspected: Map<AttributeId, BitSet> = Map(),
 }
 
 // A condition whose weight is more than luck would give it.
@@ -59,7 +68,21 @@ fn Search.new(snapshot: Fleet, machines: [Machine]) -> Search {
     for feature in machine.features { owners[feature].push(at) }
   }
 
-  Search { machines, whole: fleet.tally(machines), tallies, choices, owners }
+  whole = fleet.tally(machines)
+  var search = Search { machines, whole, features: snapshot.features, tallies, choices, owners }
+  search.unsuspected = search.find_unsuspected()
+  search
+}
+
+fn Search.find_unsuspected(self) -> Map<AttributeId, BitSet> {
+  suspected = @singles().map(each => each.condition.first)
+  var found = Map<AttributeId, BitSet>()
+  for attribute, values in suspected.group_by(id => @features[id].attribute) {
+    if values.size == 1 { continue }
+    found[attribute] = BitSet.of(values.flat_map(id => @owners[id])).complement(@machines.size)
+  }
+
+  found
 }
 
 fn Search.singles(self) -> List<Candidate> {
@@ -139,12 +162,17 @@ fn Search.without_echoes(self, strongest_first: [Candidate]) -> List<Condition> 
 }
 
 // The suspects so far, with the strongest first, and the machines divided by them in that order.
-type Lineup { listed: List<Candidate>, layers: Layers }
+type Lineup { listed: List<Candidate>, layers: Layers, unsuspected: Map<AttributeId, Census> }
 
 fn Search.line_up(self, listed: [Candidate]) -> Lineup {
   var layers = Layers.new(@whole)
   for each in listed { layers.split(@machines, @members(each.condition)) }
-  Lineup { listed, layers }
+  var unsuspected = Map<AttributeId, Census>()
+  for attribute, positions in @unsuspected {
+    unsuspected[attribute] = layers.count(@machines, positions.list())
+  }
+
+  Lineup { listed, layers, unsuspected }
 }
 
 fn Lineup.conditions(self) -> List<Condition> { @listed.map(each => each.condition) }
@@ -174,17 +202,35 @@ fn Search.offer(self, edit lineup: Lineup, newcomer: Candidate) {
 // others.
 fn Search.last_echo(self, lineup: Lineup, newcomer: Candidate) -> Size? {
   all = lineup.listed + [newcomer]
-  census = lineup.layers.census_with(@machines, @members(newcomer.condition))
+  members = @members(newcomer.condition)
+  census = lineup.layers.census.split(lineup.layers.count(@machines, members))
   for place, each in reverse all {
     needed = @weight_needed(each.condition)
     stays = all[0].weight - each.weight <= rival_gap
-      or evidence.beats_luck(census.compare(place), needed)
+      or evidence.beats_luck(census.compare(place, census), needed)
+      or (@count_unsuspected(lineup, members, each.condition) is some(others)
+        and evidence.beats_luck(census.compare(place, others), unsuspected_factor * needed))
       or (each != newcomer and exceeds_listed_halves(census, all, place, needed))
 
     if not stays { return place }
   }
 
   none
+}
+
+// Several bad values of an attribute hide each other, since none is sicker than the rest of them.
+// So this counts the machines with the attribute's other values, as the newcomer would divide them.
+fn Search.count_unsuspected(
+  self,
+  lineup: Lineup,
+  newcomers: [Size],
+  condition: Condition,
+) -> Census? {
+  if condition.is_pair() { return none }
+  attribute = @features[condition.first].attribute
+  positions = try @unsuspected.get(attribute)
+  moved = lineup.layers.count(@machines, newcomers.filter(at => positions.has(at)))
+  (try lineup.unsuspected.get(attribute)).split(moved)
 }
 
 // If both halves of a pair are listed, no machine without the pair is like one with it. Then the

@@ -311,8 +311,15 @@ test "the demo's four faults are found, and nothing else" {
     == ["firmware=4.2.1 + nic=cx6", "feed=east-7", "version=25.0-rc1", "rack=west/r02/k14"]
 }
 
-// A feature or a pair, with the weight that it has and the weight that luck could give it.
-data Trial { condition: Condition, members: Set<Text>, weight: F64, needed: F64 }
+// A feature or a pair, with the weight that it has and the weight that luck could give it. A
+// single feature's `siblings` are the machines with another value of its attribute that beats luck.
+data Trial {
+  condition: Condition,
+  members: Set<Text>,
+  weight: F64,
+  needed: F64,
+  siblings: Set<Text> = Set(),
+}
 
 // Counts each feature and each pair separately, and returns those that beat luck. Among equals, a
 // single feature comes before a pair.
@@ -343,18 +350,36 @@ fn plain_trials(snapshot: Fleet, reporting: [Machine]) -> List<Trial> {
     }
   }
 
+  suspected = singles.filter(trial => trial.weight >= trial.needed)
+  for edit trial in singles {
+    for other in suspected {
+      (one, another) = (trial.condition.first, other.condition.first)
+      if one != another
+          and snapshot.features[one].attribute == snapshot.features[another].attribute {
+        trial.siblings.add_all(other.members)
+      }
+    }
+  }
+
   (singles + pairs).filter(trial => trial.weight >= trial.needed).sorted_by(trial => -trial.weight)
 }
 
 // Returns whether the trial still beats luck if each machine is compared only with those that have
-// just the same other suspects.
+// just the same other suspects. With its siblings left out, it needs twice the weight.
 fn adds_evidence(trial: Trial, others: [Trial], reporting: [Machine]) -> Bool {
-  plain_beats_luck(
-    alike_in(others, reporting).map(alike => {
-      (alike.filter(machine => trial.members.has(machine.name)), alike)
-    }),
-    trial.needed,
-  )
+  no_siblings = reporting.filter(machine => not trial.siblings.has(machine.name))
+  plain_beats_luck(plain_groups(trial, others, reporting), trial.needed)
+    or plain_beats_luck(plain_groups(trial, others, no_siblings), 2.0 * trial.needed)
+}
+
+fn plain_groups(
+  trial: Trial,
+  others: [Trial],
+  machines: [Machine],
+) -> List<(List<Machine>, List<Machine>)> {
+  alike_in(others, machines).map(alike => {
+    (alike.filter(machine => trial.members.has(machine.name)), alike)
+  })
 }
 
 fn alike_in(trials: [Trial], machines: [Machine]) -> List<List<Machine>> {
