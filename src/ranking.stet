@@ -156,6 +156,9 @@ fn Search.without_echoes(self, strongest_first: [Candidate]) -> List<Condition> 
     @offer(edit lineup, strongest_first[turn % strongest_first.size])
     if seen.add(lineup.conditions()) { end = turn + strongest_first.size }
     turn += 1
+
+    // With more causes than fit, the list could go on changing for many rounds.
+    if turn >= 2 * strongest_first.size and lineup.listed.size == max_suspects { break }
   }
 
   lineup.conditions()

@@ -460,8 +460,9 @@ fn plain_turn(
 fn plain_ranking(snapshot: Fleet, machines: [Machine]) -> List<Condition> {
   reporting = machines.filter(machine => machine.health != :silent)
   trials = plain_trials(snapshot, reporting)
-  var listed = List<Trial>(), earlier = List<List<Trial>>(), waiting = copy trials
-  while not waiting.is_empty() {
+  var listed = List<Trial>(), earlier = List<List<Trial>>(), waiting = copy trials, turns = 0
+  while not waiting.is_empty() and (listed.size < 9 or turns < 2 * trials.size) {
+    turns += 1
     trial = waiting.remove(0)
     listed = plain_turn(listed, trial, trials, reporting)
     if earlier.has(listed) { continue }
