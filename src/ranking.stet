@@ -213,7 +213,7 @@ fn Search.last_echo(self, lineup: Lineup, newcomer: Candidate) -> Size? {
       or evidence.beats_luck(census.compare(place, census), needed)
       or (@count_unsuspected(lineup, members, each.condition) is some(others)
         and evidence.beats_luck(census.compare(place, others), unsuspected_factor * needed))
-      or (each != newcomer and exceeds_listed_halves(census, all, place, needed))
+      or exceeds_listed_halves(census, all, place, needed)
 
     if not stays { return place }
   }
@@ -236,8 +236,8 @@ fn Search.count_unsuspected(
   (try lineup.unsuspected.get(attribute)).split(moved)
 }
 
-// If both halves of a pair are listed, no machine without the pair is like one with it. Then the
-// halves account for it if they can be told apart, and it's no worse than their sum.
+// If both halves of a pair are listed, no machine without the pair is like one with it. Then it has
+// to outweigh one of them, and be sicker than their sum wherever that can be worked out.
 fn exceeds_listed_halves(census: Census, all: [Candidate], place: Size, needed: F64) -> Bool {
   pair = all[place].condition
   second = pair.second else return false
@@ -246,6 +246,7 @@ fn exceeds_listed_halves(census: Census, all: [Candidate], place: Size, needed: 
   })
 
   [one, other] = halves else return false
+  if all[place].weight <= min(all[one].weight, all[other].weight) { return false }
   comparisons = census.compare_with_sum(place, one, other)
   comparisons.is_empty() or evidence.beats_luck(comparisons, needed)
 }

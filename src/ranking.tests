@@ -305,6 +305,24 @@ test "four bad versions all follow Linux" {
     == "os=linux version=2.0 version=2.1 version=2.2 version=2.3"
 }
 
+test "a real pair isn't lost when a column that nearly agrees with its half is listed" {
+  suspects = ranked(
+    fleet_of_batches(
+      [
+        Batch { values: "failed,old,y,q", sick: 3000 },
+        Batch { values: "ok,new,x,p", sick: 900, healthy: 100 },
+        Batch { values: "ok,new,y,q", sick: 200, healthy: 1800 },
+        Batch { values: "ok,old,x,p", sick: 600, healthy: 1400 },
+        Batch { values: "ok,old,y,p", sick: 300, healthy: 200 },
+        Batch { values: "ok,old,y,q", healthy: 30_000 },
+      ],
+      "feed,firmware,nic,driver",
+    )
+  )
+
+  expect suspects[..3] == ["feed=failed", "driver=p", "firmware=new + driver=p"]
+}
+
 test "the demo's four faults are found, and nothing else" {
   set_time_limit(120s)
   expect ranked(reader.parse(demo.snapshot()))
@@ -409,6 +427,9 @@ fn exceeds_halves(trial: Trial, others: [Trial], reporting: [Machine]) -> Bool {
   halves = features.map(first => Condition { first })
   unrelated = others.filter(each => not halves.has(each.condition))
   if unrelated.size + 2 != others.size { return false }
+  if not others.any(each => halves.has(each.condition) and each.weight < trial.weight) {
+    return false
+  }
 
   var groups = List<(List<Machine>, List<Machine>)>()
   for alike in alike_in(unrelated, reporting) {
@@ -443,7 +464,9 @@ fn plain_turn(
   rival_weight = trials[0].weight - 5.0
   fits = first_nine(trials, listed + [trial]).has(trial)
   if listed.has(trial) or (trial.condition.second is not none and not fits) { return listed }
-  while trial.weight >= rival_weight or adds_evidence(trial, listed, reporting) {
+  while trial.weight >= rival_weight
+      or adds_evidence(trial, listed, reporting)
+      or exceeds_halves(trial, listed, reporting) {
     echo = listed.find_last_where(each => {
       others = listed.filter(other => other != each) + [trial]
       each.weight < rival_weight
