@@ -43,7 +43,7 @@ fn visit<E>(snapshot: Str, steps: fn(net.Conn, edit tui.Pane) fails E) {
 fn explore(terminal: net.Conn, edit screen: tui.Pane) {
   terminal.add("l++".bytes)
   wait_for(terminal, edit screen, "north › r01 › k")
-  terminal.add("1111".bytes)
+  terminal.add("?\x1b]1111".bytes)  // The keys after a quick Esc all count.
   wait_for(terminal, edit screen, "#4 rack=west/r02/k14")
   terminal.add("\x1b[Hi".bytes)
   wait_for(terminal, edit screen, "Suspects in #1")
