@@ -1,8 +1,5 @@
 # Notes
 
-## Open questions
-- Should `w` also save the machines that didn't report? Its ticket says "leaving out the healthy ones", which would keep them, but the file's name and the message call every saved machine sick, which rule 4 forbids. So `w` saves only the sick ones, and nothing is drained just for being silent. If they're wanted, they need a file or a count of their own.
-
 ## Rules that must always hold
 1. Every machine appears exactly once, however the wall is arranged.
 2. The machine that I selected stays selected and in view when I zoom, rearrange or resize.
@@ -19,10 +16,12 @@
 13. A saved file has only machines of the selected tile, each once.
 14. Saving never changes a file that's already there.
 15. Keys do the same however quickly I type them, except where they spell a terminal's own code.
+16. A cause isn't left out as a mere overlap with stronger suspects, where the snapshot clearly shows that it matters among machines that are alike in those.
+17. Except for the best and its rivals, no suspect is listed that the other listed ones, stronger or weaker, clearly account for.
 
 ## Other rules
 - A snapshot is refused whole, with the reason, if it has an unknown health, a repeated or empty machine name, a missing or unnamed column, or no machines. The exit code is 1.
-- Spaces around a cell are ignored, and so is the case of column names and of health. An empty attribute is a value of its own, shown as (blank).
+- Spaces at either end of a cell's text are ignored, even inside quotes, but a space outside a cell's quotes gets the snapshot refused. The case of column names and of health is ignored. An empty attribute is a value of its own, shown as (blank).
 - A row belongs to its building and a rack to its row, so racks in different rows may share a name.
 - Names sort with their numbers by value, so r9 is before r10. A `slot` column orders the machines in a rack.
 - Buildings are in order of name. Any other grouping puts the highest rate of sickness first. The groups with no sick machine follow, with the highest share of silent machines first. Ties are in order of value.
@@ -39,7 +38,7 @@
 - Each block that isn't released has one outermost tile, after those of its inner blocks. If it has any, its tile is named like `rest of #1 kernel=new`. Regrouping divides only the leftovers.
 - Explained counts each block with its inner blocks. They follow it, and then comes `Rest of #1` with its own counts, or `Rest of #1 released`.
 - In the panel, a block's number wraps if it's too long, and is never cut off.
-- `w` saves the sick machines of the tile that's counted below the wall, whichever ranking is shown. In a machine's details, that tile is the one machine.
+- `w` saves the sick machines of the tile that's counted below the wall, whichever ranking is shown, and never its silent ones. In a machine's details, that tile is the one machine.
 - A saved file has one whole name on each line, in the wall's order, and each line ends with a line feed. A line feed or carriage return in a name becomes ?, even if that makes it look like another name.
 - The file is the first of `sick-1.txt`, `sick-2.txt` and so on that's free at that moment, in the folder that the program was started in. A folder or a link takes up a name too.
 - The file appears whole or not at all, since part of a name could be another machine's. No other file is left behind, except that a kill or a failing disk during a save may leave a hidden one, which the next save under that name removes. If the disk fails at the last step, the whole file may be there though the message says `Can't write`.

@@ -41,8 +41,25 @@ A name that's too long for its tile loses the whole words that all the names on 
 
 It's CSV in UTF-8. The first five columns are required, in any order, and every other column is an attribute. Health is `healthy` or `ok`, `sick` or `unhealthy`, or for a machine that didn't report, `silent`, `unreported` or nothing.
 
+Spaces around an unquoted cell are ignored. A space outside a cell's quotes, as in `k1, "Dell, Inc."`, gets the whole snapshot refused.
+
 ## The ranking
-A suspect's machines have to be sick more often than the rest, by more than luck would give among so many values (a G-test). Each half of a pair has to narrow the other down. A suspect that only stands out because it overlaps stronger ones, such as a rack on a failed feed, is left out, unless its G statistic is at most 10 below the best one's. Silent machines are counted beside each suspect, but don't affect its rank.
+A suspect's machines have to be sick more often than the rest, by more than luck would give among so many values (a G-test). Each half of a pair has to narrow the other down. Suspects go in order of their G statistic, and are nine at most. Silent machines are counted beside each suspect, but don't affect its rank.
+
+The best suspect is always listed, and so are its *rivals*, whose G is at most 10 below. Any other has to matter among machines that are alike in all the other listed suspects, stronger or weaker. That leaves out a rack on a failed feed, for one.
+- Its machines are compared with the rest in each group of alike machines. They have to beat luck in all the groups taken together, where a healthier group counts against a sicker one, or else in one group alone, by a wider margin.
+- Several bad values of one attribute, such as two versions, could hide each other. So a value may instead be compared with just those values that don't beat luck in the whole ranking. That takes twice the evidence.
+- A pair whose halves are both listed has to have a higher G than one of them, and be clearly sicker than their two rates added up, where the snapshot gives those.
+
+Candidates take turns, strongest first. One that matters joins the list, and takes out those that then no longer do. This goes on until a whole round gives no new list, or the list is full after two rounds.
+
+The list isn't always right:
+- A broad attribute may come before the narrow causes inside it, even if it's innocent. If causes in *different* columns make up nearly all of it, at about the same rate, it can still take their place.
+- Causes that are each on about half of the fleet or more have a higher G in pairs. With many of them, those pairs may be listed in their place, even with an innocent half.
+- With more causes than fit, an innocent attribute may stand in for one that isn't listed. A pair that's weaker than all of a full list isn't tried.
+- A suspect that the others cover almost wholly is left out, since too few machines remain to show that it matters.
+- A value that spares its machines, such as the one patched version, isn't a suspect.
+- Each machine counts as separate evidence, so racks that fail whole can put something that they share by chance first.
 
 ## Inside a block
 `i` ranks the block that owns the selected machine as if its machines were the leftovers, under the heading `Suspects in #1`. Choosing there makes the inner blocks #1.1, #1.2 and so on, to any depth. A block's *own* machines are those in none of its inner blocks, and their tile is `rest of #1`.
@@ -95,11 +112,11 @@ The proofs begin from the fleet as it was read, use the program's own test of wh
 - Where released machines go, the blocks' numbers, the names and order of their tiles, and the panel's headings and order. These are compared with a plain tree of blocks, on generated choices, releases and undos.
 - That on 100,000 machines, `i`, `o` and `x` are about as quick as a choice that leaves most of the fleet to rank.
 - That paging draws every tile once, with walls of up to 400 by 120 cells.
-- Which suspects are listed, and in what order. The whole list is compared with a plain search, on generated fleets and their leftovers. Random sickness seldom gets a suspect. On generated fleets with two real causes, only a close rival of the best follows once both are listed. An innocent attribute can still be listed between real causes, or after four of them, as REVIEWS.md shows.
+- Which suspects are listed, and in what order. The whole list is compared with a plain search, on generated fleets and their leftovers. Random sickness seldom gets a suspect. On generated fleets with two real causes, only a close rival of the best follows once both are listed. Other generated fleets check that real causes are listed and innocent attributes aren't: up to six causes with innocent columns that overlap one, a cause that's spread over several versions, and up to twelve bad values inside a broad one.
 - The screen. On generated fleets, every pixel of the wall at rest is compared with its machines, in color and in marks, and every count is recounted. While the specks fly, only healthy machines look healthy.
 - The tiles' headings, which are compared with a plain version on generated names.
 - That long names leave room for the counts, the page number and the selected machine's health on 80 columns.
-- That many columns which agree don't make the ranking much slower.
+- That many columns which agree don't make the ranking much slower, and that twelve broad causes take at most ten times as long as one.
 - The saved file's name, the messages, and that `w` changes nothing else on the screen.
 - That a saved file is whole or absent when the disk fails or the program is killed, and that two programs that save at once get a file each.
 - That generated keys leave the same screen and save the same files, whether they're typed all at once or slowly.

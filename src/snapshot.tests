@@ -54,6 +54,11 @@ test "a snapshot that can't be trusted is refused, with the reason" {
   expect parse("{header},Rack\na,ok,b,r,k,k") fails :bad_csv(_)
 }
 
+test "a space is ignored inside a cell's quotes, and refused outside them" {
+  expect names_in("{header}\n\" a \",ok,b,r,k") == ["a"]
+  expect parse("{header}\na,ok,b,r,{each(" \"k\"", "\"k\" ")}") fails :bad_csv(_)
+}
+
 test "every line becomes one machine, with its own values" (lines: List<(Health, Text, Text)>) {
   if lines.is_empty() { return }
   var writer = csv.Writer.for_programs(',')
