@@ -1,6 +1,6 @@
 import csv
 import ./outline { Outline }
-import ./snapshot as reader
+import ./samples
 
 // Returns a fleet whose only suspect has `odd` in both its attribute and its value.
 fn fleet_with(odd: Str) -> Fleet {
@@ -11,7 +11,7 @@ fn fleet_with(odd: Str) -> Fleet {
     writer.write_row(["m{at}", word, "b", "r", "k", value])
   }
 
-  reader.parse(writer.take_text()) catch problem { panic("{problem}") }
+  samples.parsed(writer.take_text())
 }
 
 // The wall and the status lines put their text straight on a frame.

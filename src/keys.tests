@@ -3,31 +3,23 @@ import extra/term_ui as ui
 import ./app { App }
 import ./fleet { Fleet }
 import ./inquiry_view
+import ./samples { Batch, fleet_of_batches }
 import ./screens
-import ./snapshot
 
 // A kernel with a card is the best suspect, and it takes a third attribute to narrow that down.
 fn three_way_fault() -> Fleet {
-  var text = "machine,health,building,row,rack,kernel,nic,version,disk\n", serial = 0
-  for (values, sick, healthy, silent) in [
-    ("new,x,v2,ok", 200, 100, 3),
-    ("new,x,v2,bad", 30, 0, 0),
-    ("new,x,v1,ok", 0, 400, 5),
-    ("new,x,v1,bad", 10, 0, 0),
-    ("old,y,v1,bad", 20, 5, 1),
-    ("new,y,v2,ok", 0, 2000, 0),
-    ("old,x,v2,ok", 0, 2000, 0),
-    ("old,y,v1,ok", 0, 2000, 0),
-  ] {
-    for (word, count) in [("sick", sick), ("healthy", healthy), ("silent", silent)] {
-      for _ in 0..count {
-        text.add("m{serial},{word},b,r,k,{values}\n")
-        serial += 1
-      }
-    }
-  }
+  batches = [
+    Batch { values: "new,x,v2,ok", sick: 200, healthy: 100, silent: 3 },
+    Batch { values: "new,x,v2,bad", sick: 30 },
+    Batch { values: "new,x,v1,ok", healthy: 400, silent: 5 },
+    Batch { values: "new,x,v1,bad", sick: 10 },
+    Batch { values: "old,y,v1,bad", sick: 20, healthy: 5, silent: 1 },
+    Batch { values: "new,y,v2,ok", healthy: 2000 },
+    Batch { values: "old,x,v2,ok", healthy: 2000 },
+    Batch { values: "old,y,v1,ok", healthy: 2000 },
+  ]
 
-  snapshot.parse(text) catch problem { panic("{problem}") }
+  fleet_of_batches(batches, "kernel,nic,version,disk")
 }
 
 // There's room for each tile's whole name, and for the whole panel.

@@ -1,6 +1,6 @@
 import ./fleet { Fleet }
 import ./plain_outline { Number, PlainOutline }
-import ./snapshot as reader
+import ./samples
 import ./wall { Wall }
 
 // It has a machine for each mix of five attributes, so that any of them divides most blocks.
@@ -10,7 +10,7 @@ fn every_mix() -> Fleet {
     text.add("m{mix},ok,b,r,k,{mix.to_radix(2, 5).char_list().map(bit => "{bit}").join(",")}\n")
   }
 
-  reader.parse(text) catch problem { panic("{problem}") }
+  samples.parsed(text)
 }
 
 fn number_of(outline: Outline, owner: BlockId?) -> Number {

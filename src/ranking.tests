@@ -1,28 +1,11 @@
 import random
 import ./demo
 import ./health { Health }
-import ./samples { Server, fleet_of, plain_tally }
+import ./samples { Batch, Server, crowd_of, fleet_of, fleet_of_batches, plain_tally }
 import ./snapshot as reader
-
-// Some machines in one rack, all with the same attributes.
-data Batch { values: Text, sick: Size = 0, healthy: Size = 0, silent: Size = 0 }
 
 fn ranked(snapshot: Fleet) -> List<Text> {
   rank(snapshot, snapshot.machines).map(each => each.condition.describe(snapshot))
-}
-
-fn fleet_of_batches(batches: [Batch], attributes: Str = "x,y,z") -> Fleet {
-  var text = "machine,health,building,row,rack,{attributes}\n"
-  for number, batch in batches {
-    counted = Tally { sick: batch.sick, healthy: batch.healthy, silent: batch.silent }
-    for kind in Health.all {
-      for at in 0..counted.count(kind) {
-        text.add("{number}-{kind.name}-{at},{kind.name},b,r,k,{batch.values}\n")
-      }
-    }
-  }
-
-  reader.parse(text) catch problem { panic("{problem}") }
 }
 
 fn ranked_batches(batches: [Batch]) -> List<Text> { ranked(fleet_of_batches(batches)) }
@@ -86,11 +69,6 @@ test "sickness that strikes at random is seldom explained" {
   }
 
   expect false_alarms <= 5
-}
-
-// Each server is repeated, so that there's enough evidence to rank something.
-fn crowd_of(servers: [Server]) -> List<Server> {
-  servers.first_items(30).flat_map(server => List.filled(8, server))
 }
 
 test "the ranking is the same without the silent machines" (servers: List<Server>) {

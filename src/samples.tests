@@ -3,6 +3,11 @@ import ./fleet { Fleet, Machine }
 import ./health { Health, Tally }
 import ./snapshot
 
+// Reads a snapshot that has to be valid.
+pub fn parsed(text: Str) -> Fleet {
+  snapshot.parse(text) catch problem { panic("{problem}") }
+}
+
 // There are few values, so that generated machines often share one.
 pub type Few = Int where 0 <= it <= 2
 
@@ -16,7 +21,12 @@ pub fn fleet_of(servers: [Server]) -> Fleet {
     text.add("m{at},{server.health.name},{location},f{server.feed},v{server.version}\n")
   }
 
-  snapshot.parse(text) catch problem { panic("{problem}") }
+  parsed(text)
+}
+
+// Each server is repeated, so that there's enough evidence to rank something.
+pub fn crowd_of(servers: [Server]) -> List<Server> {
+  servers.first_items(30).flat_map(server => List.filled(8, server))
 }
 
 // The attributes of such a fleet: building, row, rack, feed and version.
@@ -35,6 +45,24 @@ pub fn fleet_of_clusters(clusters: [Cluster]) -> Fleet {
       + List.filled(cluster.healthy, Server { ..cluster.server, health: :healthy })
       + List.filled(cluster.silent, Server { ..cluster.server, health: :silent })
   }))
+}
+
+// Some machines in one rack, all with the same attributes.
+pub data Batch { values: Text, sick: Size = 0, healthy: Size = 0, silent: Size = 0 }
+
+// The machines are named from m0 up, and each batch begins with its sick ones.
+pub fn fleet_of_batches(batches: [Batch], attributes: Str = "x,y,z") -> Fleet {
+  var text = "machine,health,building,row,rack,{attributes}\n", serial = 0
+  for Batch { values, sick, healthy, silent } in batches {
+    for (word, count) in [("sick", sick), ("healthy", healthy), ("silent", silent)] {
+      for _ in 0..count {
+        text.add("m{serial},{word},b,r,k,{values}\n")
+        serial += 1
+      }
+    }
+  }
+
+  parsed(text)
 }
 
 // Counts without the program's help, to check its counts by.

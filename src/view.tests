@@ -8,7 +8,7 @@ import ./looks
 import ./partition { Span }
 import ./plain_outline { Node, Number, PlainOutline, label_of, meets }
 import ./ranking
-import ./samples { Cluster, Server, fleet_of, fleet_of_clusters, plain_tally }
+import ./samples { Cluster, Server, crowd_of, fleet_of, fleet_of_clusters, plain_tally }
 import ./screens { cut_out, render }
 import ./snapshot
 import ./wall { Level }
@@ -366,7 +366,7 @@ test "whatever is pressed or resized, the selection is in view and the counts ad
   steps: List<(Step, Columns, Rows)>,
 ) {
   set_time_limit(120s)
-  servers = ([first] + others.first_items(20)).flat_map(server => List.filled(8, server))
+  servers = crowd_of([first] + others.first_items(20))
   var state = App.new(fleet_of(servers)), session = ui.Session.new((80, 24))
   _ = render(edit session, edit state)
   for (step, columns, rows) in steps.first_items(30) {
@@ -644,7 +644,7 @@ fn layered_faults() -> Fleet {
     }
   }
 
-  snapshot.parse(text) catch problem { panic("{problem}") }
+  samples.parsed(text)
 }
 
 // Single keys seldom get far inside, so these are a few each.
@@ -801,7 +801,7 @@ test "whatever the names are, 80 columns have room for the counts, the page and 
   size: (Wide, Rows),
 ) {
   set_time_limit(120s)
-  servers = ([first] + others.first_items(10)).flat_map(server => List.filled(8, server))
+  servers = crowd_of([first] + others.first_items(10))
   var state = app_with_names(filler.0 + "x".repeat(filler.1), servers)
   var session = ui.Session.new(size)
   _ = render(edit session, edit state)
@@ -832,7 +832,7 @@ test "no names, keys or tiny screens make it panic, in color or in marks" (
   set_time_limit(120s)
   presses =
     Step.all.map(step => step.keys) + ["g", "?", escape, "\r", "\t", "[", "]", "N", "w", home, end]
-  servers = ([first] + others.first_items(10)).flat_map(server => List.filled(8, server))
+  servers = crowd_of([first] + others.first_items(10))
   var state = app_with_names(filler, servers), session = ui.Session.new((80, 24))
   for (choice, columns, rows) in steps.first_items(30) {
     session.advance(flight.frame_time)
