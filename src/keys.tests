@@ -3,6 +3,7 @@ import extra/term_ui as ui
 import ./app { App }
 import ./fleet { Fleet }
 import ./inquiry_view
+import ./keyboard { end, home }
 import ./samples { Batch, fleet_of_batches }
 import ./screens
 
@@ -66,9 +67,6 @@ fn selection_after(keys: Str) -> (Text, Text) {
   lines = lines_after(keys)
   (lines[lines.size - 2].words().list()[1], tile_in(lines))
 }
-
-const home = "\x1b[H"
-const end = "\x1b[F"
 
 // Visits each tile in turn, and checks that the wall has a heading with its name.
 fn tiles_after(keys: Str) -> List<Text> {

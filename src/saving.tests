@@ -4,6 +4,7 @@ import io
 import system { FakeDisk }
 import extra/term_ui as ui
 import ./app { App }
+import ./keyboard { end, escape, right }
 import ./keys
 import ./screens
 import ./snapshot
@@ -23,9 +24,6 @@ const eight_machines = """
   """
 
 const sick_in_north = "web9\nweb10\ndb1\n"
-
-const right = "\x1b[C"
-const end = "\x1b[F"
 
 // The program, on 80 columns by 24 rows.
 type Viewer { state: App, session: ui.Session }
@@ -70,7 +68,7 @@ test "a key with no job ends the message too, but time, a resize or losing the f
   viewer.session.resize((100, 24))
   expect viewer.press("")[bottom] == after[bottom]
   viewer.session.resize((80, 24))
-  expect viewer.press(each("z", "W", "\t", "\x17", "\x1bw")) == before and folder().size == 1
+  expect viewer.press(each("z", "W", "\t", "\x17", "{escape}w")) == before and folder().size == 1
 }
 
 test "w saves a rack, and in a machine's details just that one" {

@@ -3,10 +3,8 @@ import io
 import tasks
 import extra/tui
 import server/scenarios { HostProcess, becomes_true, read_file, start_command, write_file }
+import ./keyboard { down, end, escape, home, left, page_down, page_up, right, up }
 import ./main as program
-
-const escape = "\x1b"
-const right = "\x1b[C"
 
 // The program, running in a scene on fleet.csv.
 data Viewer { process: HostProcess, columns: tui.Dimension, rows: tui.Dimension }
@@ -107,12 +105,12 @@ test "any keys do the same whether they're typed quickly or slowly" (presses: Li
     with scenarios {
   run_as_written()
   set_time_limit(120s)
-  keyboard = "hjklnN+=-123ioxugw[]?OP_G;é\r\t\x7f".char_list().map(char => "{char}")
-    + ["[A", "[B", "[C", "[D", "OC", "[H", "[F", "[5~", "[6~", "OP"].map(code => "{escape}{code}")
+  choices = "hjklnN+=-123ioxugw[]?OP_G;é\r\t\x7f".char_list().map(char => "{char}")
+    + [up, down, right, left, "{escape}OC", home, end, page_up, page_down, "{escape}OP"]
   var keys = List<Text>()
   for (follows_escape, choice) in presses.first_items(12) {
     if follows_escape { keys.push(escape) }
-    keys.push(keyboard[Int(choice) % keyboard.size])
+    keys.push(choices[Int(choice) % choices.size])
   }
 
   scenarios.run(program.main, autostart: false, () => {

@@ -4,6 +4,7 @@ import io
 import system { FakeDisk }
 import ./demo
 import ./fleet { Fleet, Machine }
+import ./keyboard { Step, down, end, escape, home, page_down, right, up }
 import ./looks
 import ./partition { Span }
 import ./plain_outline { Node, Number, PlainOutline, label_of, meets }
@@ -43,13 +44,6 @@ test "the wall opens on the buildings, with the three counts and a sick machine 
   expect screen.contains("◆ m003040 sick in east/r01/k01")
   for name in ["east", "north", "south", "west"] { expect screen.contains(name) }
 }
-
-const up = "\x1b[A"
-const down = "\x1b[B"
-const right = "\x1b[C"
-const home = "\x1b[H"
-const end = "\x1b[F"
-const page_down = "\x1b[6~"
 
 // Returns the path to the selected tile.
 fn path_after(keys: Str, size: (Int, Int) = (100, 30)) -> Text {
@@ -114,8 +108,6 @@ test "the last zoom lists the machine's attributes, which scroll if they don't f
   expect screen_after("++++" + "j".repeat(20), (80, 14)).contains("os=linux")
   expect path_after("++++h") == "east › r01 › k01 › m003039"
 }
-
-const escape = "\x1b"
 
 test "g regroups the wall, and the selected machine stays in view" {
   by_version = screen_after("++gjjjj{down}\r")
@@ -327,26 +319,6 @@ test "q works on a terminal that's too small to show anything" {
   session.send_keys("+l1q")
   _ = render(edit session, edit state)
   expect session.has_quit()
-}
-
-table Step     | keys: Str | keeps_selection: Bool {
-  zoom_in      | "+"       | true
-  zoom_out     | "-"       | true
-  explain      | "1"       | true
-  explain_next | "2"       | true
-  look_inside  | "i"       | true
-  look_outward | "o"       | true
-  release      | "x"       | true
-  undo         | "u"       | true
-  group_next   | "gjj\r"   | true
-  group_back   | "gk\r"    | true
-  left         | "h"       | false
-  right        | "l"       | false
-  up           | "k"       | false
-  down         | "j"       | false
-  page_down    | "\x1b[6~" | false
-  page_up      | "\x1b[5~" | false
-  next_sick    | "n"       | false
 }
 
 fn diamond_for(machine: Machine) -> Str {
@@ -649,7 +621,7 @@ fn layered_faults() -> Fleet {
 
 // Single keys seldom get far inside, so these are a few each.
 table Inquire  | presses: List<Text> {
-  go_deeper    | ["1", "\x1b[H", "i"]
+  go_deeper    | ["1", home, "i"]
   narrow       | ["1", "x"]
   choose_next  | ["2"]
   look_beside  | ["l", "i"]
