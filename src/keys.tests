@@ -1,11 +1,9 @@
 // What the keys for inner blocks do, as read from the screen.
-import extra/term_ui as ui
-import ./app { App }
 import ./fleet { Fleet }
-import ./inquiry_view
 import ./keyboard { end, home }
 import ./samples { Batch, fleet_of_batches }
-import ./screens
+import ./screens { Screen }
+import ./viewer { Viewer }
 
 // A kernel with a card is the best suspect, and it takes a third attribute to narrow that down.
 fn three_way_fault() -> Fleet {
@@ -26,19 +24,14 @@ fn three_way_fault() -> Fleet {
 // There's room for each tile's whole name, and for the whole panel.
 const roomy = (200, 50)
 
-// Returns the screen's lines after these keys, once the specks have landed.
-fn lines_after(keys: Str, size: (Int, Int) = roomy) -> List<Text> {
-  var state = App.new(three_way_fault()), session = ui.Session.new(size)
-  _ = screens.render(edit session, edit state)
-  session.send_keys(keys)
-  screens.at_rest(edit session, edit state).lines().map(line => copy line)
+fn screen_after(keys: Str, size: (Int, Int) = roomy) -> Screen {
+  Viewer(three_way_fault(), size).after(keys)
 }
 
 // Returns the panel's rows, with each entry's counts after its name, as sick/healthy/silent.
 fn panel_after(keys: Str) -> List<Text> {
   var rows = List<Text>()
-  for line in lines_after(keys)[1..roomy.1 - 3] {
-    row = screens.cut_out(line, roomy.0 - inquiry_view.width, roomy.0)
+  for row in screen_after(keys).panel() {
     match row.words().list() {
       [] | ["rate", ..] => {}
       [rate, sick, healthy, silent] if rate.ends_with("%") =>
@@ -50,32 +43,29 @@ fn panel_after(keys: Str) -> List<Text> {
   rows
 }
 
-// Returns the screen without the panel.
-fn wall_after(keys: Str) -> List<Text> {
-  lines_after(keys).map(line => screens.cut_out(line, 0, roomy.0 - inquiry_view.width))
-}
+fn wall_after(keys: Str) -> List<Text> { screen_after(keys).without_panel() }
 
 // Returns the selected tile's name and counts, from the line below the wall.
-fn tile_in(lines: [Text]) -> Text {
-  (name, some(counts)) = lines[lines.size - 3].cut_text("  ") else panic("it has no counts")
+fn tile_in(screen: Screen) -> Text {
+  (name, some(counts)) = screen.path_line().cut_text("  ") else panic("it has no counts")
   words = counts.words().list()
   "{name} {words[0]}/{words[2]}/{words[4]}"
 }
 
 // Returns the selected machine's name, and its tile.
 fn selection_after(keys: Str) -> (Text, Text) {
-  lines = lines_after(keys)
-  (lines[lines.size - 2].words().list()[1], tile_in(lines))
+  screen = screen_after(keys)
+  (screen.machine_line().words().list()[1], tile_in(screen))
 }
 
 // Visits each tile in turn, and checks that the wall has a heading with its name.
 fn tiles_after(keys: Str) -> List<Text> {
   var tiles = List<Text>()
   loop {
-    lines = lines_after(keys + home + "l".repeat(tiles.size))
-    tile = tile_in(lines)
+    screen = screen_after(keys + home + "l".repeat(tiles.size))
+    tile = tile_in(screen)
     if tiles.has(tile) { return tiles }
-    expect lines[1..lines.size - 3].any(line => line.contains(tile.cut_last(' ').0))
+    expect screen.wall().any(line => line.contains(tile.cut_last(' ').0))
     tiles.push(tile)
   }
 }
@@ -94,8 +84,9 @@ test "i ranks a block's machines and o the leftovers, and neither changes the wa
   inside: List<Text> = ["Suspects in #1", "1 version=v2 230/100/3", "2 disk=bad 40/0/0"]
   expect panel_after("11i") == inside + explained
   expect panel_after("11io") == no_sick + explained
-  expect wall_after("11i") == wall_after("11") and lines_after("11io") == lines_after("11")
-  expect wall_after("11+ni") == wall_after("11+n") and lines_after("11+nio") == lines_after("11+n")
+  expect wall_after("11i") == wall_after("11") and screen_after("11io") == screen_after("11")
+  expect wall_after("11+ni") == wall_after("11+n")
+    and screen_after("11+nio") == screen_after("11+n")
 }
 
 test "choosing inside a block makes an inner block, and the rest of the block is ranked" {
@@ -121,8 +112,8 @@ test "choosing inside a block makes an inner block, and the rest of the block is
 }
 
 test "an inner choice or a release zooms out and goes back to buildings" {
-  expect lines_after("11i1" + "gjjjjj\r+" + "x") == lines_after("11i1x")
-  expect lines_after("11i" + "gjjjjj\r+" + "1") == lines_after("11i1")
+  expect screen_after("11i1" + "gjjjjj\r+" + "x") == screen_after("11i1x")
+  expect screen_after("11i" + "gjjjjj\r+" + "1") == screen_after("11i1")
 }
 
 test "moving, zooming and regrouping don't change what's ranked" {
@@ -130,7 +121,7 @@ test "moving, zooming and regrouping don't change what's ranked" {
     expect panel_after("11i{moves}") == panel_after("11i")
   }
 
-  expect lines_after("11i{end}+gjjjjj\r")[0].ends_with("by version")
+  expect screen_after("11i{end}+gjjjjj\r").title().ends_with("by version")
   expect panel_after("11i{end}+gjjjjj\ri") == panel_after("11")
 }
 
@@ -147,12 +138,14 @@ test "releasing a block lets its own machines go to a later block, or the leftov
       "Leftovers 0/6,400/5",
     ]
 
-  expect lines_after("11i1x")[0].starts_with("6,774 machines  260 sick  6,505 healthy  9 silent")
+  expect screen_after("11i1x")
+    .title()
+    .starts_with("6,774 machines  260 sick  6,505 healthy  9 silent")
 }
 
 test "u takes back each choice or release, and shows the ranking that it was made from" {
-  expect lines_after("11i1xu") == lines_after("11i1")
-  expect lines_after("11i1xuu") == lines_after("11i")
+  expect screen_after("11i1xu") == screen_after("11i1")
+  expect screen_after("11i1xuu") == screen_after("11i")
   expect panel_after("11i1xuuu") == [
     "Suspects",
     "1 disk=bad 20/5/1",
@@ -185,31 +178,29 @@ test "turning outward passes over a released block, whose suspect can be chosen 
 }
 
 test "with no block, i, o and x do nothing, and i and o aren't steps to undo" {
-  expect lines_after(each("i", "o", "x", "1iu", "1ioiu", "1ixu")) == lines_after("")
+  expect screen_after(each("i", "o", "x", "1iu", "1ioiu", "1ixu")) == screen_after("")
 }
 
 test "x does nothing in the leftovers, or in a block with no inner block" {
   before = each("1i", "1i+", "11i1o", "11i1o+")
-  expect lines_after("{before}x") == lines_after(before)
+  expect screen_after("{before}x") == screen_after(before)
 }
 
 test "each new ranking is shown from its top, and one that stays isn't scrolled" {
   short = (80, 10)
   for (before, key) in [("11", "i"), ("11i", "o"), ("11i", "1"), ("11i1", "x"), ("11i1x", "u")] {
-    expect lines_after("{before}]]", short) != lines_after(before, short)
-    expect lines_after("{before}]]{key}", short) == lines_after(before + key, short)
+    expect screen_after("{before}]]", short) != screen_after(before, short)
+    expect screen_after("{before}]]{key}", short) == screen_after(before + key, short)
   }
 
   for (before, key) in [("11i]]", "i"), ("11i]]", "x"), ("11]]", "o")] {
-    expect lines_after(before + key, short) == lines_after(before, short)
+    expect screen_after(before + key, short) == screen_after(before, short)
   }
 }
 
 test "on 80 columns, the bottom line is whole and the help has the keys for blocks" {
-  expect lines_after("", (80, 24))[23] == reminder and reminder.contains("  i inside  ")
-  shown = lines_after("?", (80, 24))
+  expect screen_after("", (80, 24)).bottom_line() == reminder and reminder.contains("  i inside  ")
+  shown = screen_after("?", (80, 24))
   for key in ["i", "o", "x"] { expect help.any(((name, _)) => name == key) }
-  for (key, meaning) in help {
-    expect shown.any(line => line.contains(key.pad_end(20) + meaning))
-  }
+  for (key, meaning) in help { expect shown.contains(key.pad_end(20) + meaning) }
 }

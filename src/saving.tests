@@ -2,12 +2,10 @@
 import file_details
 import io
 import system { FakeDisk }
-import extra/term_ui as ui
-import ./app { App }
 import ./keyboard { end, escape, right }
 import ./keys
-import ./screens
-import ./snapshot
+import ./samples { parsed }
+import ./viewer { Viewer }
 
 with Fs, Disk, FileInfo, FileControl = FakeDisk.new()
 
@@ -25,86 +23,69 @@ const eight_machines = """
 
 const sick_in_north = "web9\nweb10\ndb1\n"
 
-// The program, on 80 columns by 24 rows.
-type Viewer { state: App, session: ui.Session }
-
-const bottom = 23
-
-fn Viewer.new(text: Str) -> Viewer {
-  state = App.new(snapshot.parse(text) catch problem { panic("{problem}") })
-  var viewer = Viewer { state, session: ui.Session.new((80, 24)) }
-  _ = viewer.press("")
-  viewer
-}
-
-// Returns the screen's lines after these keys.
-fn Viewer.press(edit self, pressed: Str) -> List<Text> {
-  @session.send_keys(pressed)
-  screens.at_rest(edit @session, edit @state).lines().map(line => copy line)
-}
-
 // Returns the name and the contents of each file in the folder.
 fn folder() -> List<(Text, Text)> {
   io.list_names(".").map(name => (name, io.read_text("./{name}")))
 }
 
 test "w saves the tile's sick machines, and says so until the next key" {
-  var viewer = Viewer(eight_machines)
+  var viewer = Viewer(parsed(eight_machines))
   before = viewer.press("")
-  expect viewer.press("w") == before[..bottom] + ["Wrote 3 sick machines to sick-1.txt"]
+  expect viewer.press("w").lines == before.lines[..23] + ["Wrote 3 sick machines to sick-1.txt"]
 
   moved = viewer.press(right)
-  expect moved[bottom - 1].starts_with("◆ app1 ") and moved[bottom] == keys.reminder
-  expect viewer.press("w")[bottom] == "Wrote 1 sick machine to sick-2.txt"
+  expect moved.machine_line().starts_with("◆ app1 ") and moved.bottom_line() == keys.reminder
+  expect viewer.press("w").bottom_line() == "Wrote 1 sick machine to sick-2.txt"
   expect folder() == [("sick-1.txt", sick_in_north), ("sick-2.txt", "app1\n")]
 }
 
 test "a key with no job ends the message too, but time, a resize or losing the focus doesn't" {
-  var viewer = Viewer(eight_machines)
+  var viewer = Viewer(parsed(eight_machines))
   before = viewer.press("")
   after = viewer.press("w")
   viewer.session.advance(1h)
   viewer.session.send_event(:focus_lost)
   viewer.session.resize((100, 24))
-  expect viewer.press("")[bottom] == after[bottom]
+  expect viewer.press("").bottom_line() == after.bottom_line()
   viewer.session.resize((80, 24))
   expect viewer.press(each("z", "W", "\t", "\x17", "{escape}w")) == before and folder().size == 1
 }
 
 test "w saves a rack, and in a machine's details just that one" {
-  var viewer = Viewer(eight_machines)
-  expect viewer.press("++w++w")[1].starts_with("Machines that share each of its attributes")
+  var viewer = Viewer(parsed(eight_machines))
+  expect viewer.press("++w++w").lines[1].starts_with("Machines that share each of its attributes")
   expect folder() == [("sick-1.txt", "web9\nweb10\n"), ("sick-2.txt", "web9\n")]
 }
 
 test "a tile with no sick machine makes no file" {
-  var viewer = Viewer(eight_machines)
+  var viewer = Viewer(parsed(eight_machines))
   shown = viewer.press("+{end}w")
-  expect shown[bottom - 2].starts_with("north › r2  ")
-  expect shown[bottom] == "No sick machine in this tile" and folder().is_empty()
+  expect shown.path_line().starts_with("north › r2  ")
+  expect shown.bottom_line() == "No sick machine in this tile" and folder().is_empty()
 }
 
 test "a machine that didn't report isn't saved or counted as sick" {
-  var viewer = Viewer(eight_machines + "\nweb3,,north,r1,k1,v1\ndb4,silent,north,r2,k1,v1")
-  expect viewer.press("w")[bottom] == "Wrote 3 sick machines to sick-1.txt"
-  expect viewer.press("+{end}w")[bottom] == "No sick machine in this tile"
+  var viewer = Viewer(parsed(eight_machines + "\nweb3,,north,r1,k1,v1\ndb4,silent,north,r2,k1,v1"))
+  expect viewer.press("w").bottom_line() == "Wrote 3 sick machines to sick-1.txt"
+  expect viewer.press("+{end}w").bottom_line() == "No sick machine in this tile"
 
   shown = viewer.press("+{end}+w")
-  expect shown[bottom - 1].starts_with("◈ db4 ") and shown[bottom] == "No sick machine in this tile"
+  expect shown.machine_line().starts_with("◈ db4 ")
+    and shown.bottom_line() == "No sick machine in this tile"
   expect folder() == [("sick-1.txt", sick_in_north)]
 }
 
 test "w follows the grouping" {
-  var viewer = Viewer(eight_machines)
-  expect viewer.press("gjjj\rw")[0].ends_with("by version")
+  var viewer = Viewer(parsed(eight_machines))
+  expect viewer.press("gjjj\rw").title().ends_with("by version")
   expect folder() == [("sick-1.txt", "web9\napp1\n")]
 }
 
 test "files that are already there are left as they were" {
   io.save("sick-1.txt", "one")
   io.save("sick-3.txt", "three")
-  var viewer = Viewer(eight_machines)
-  expect viewer.press("ww")[bottom] == "Wrote 3 sick machines to sick-4.txt"
+  var viewer = Viewer(parsed(eight_machines))
+  expect viewer.press("ww").bottom_line() == "Wrote 3 sick machines to sick-4.txt"
   expect folder() == [
     ("sick-1.txt", "one"),
     ("sick-2.txt", sick_in_north),
@@ -114,14 +95,14 @@ test "files that are already there are left as they were" {
 }
 
 test "w does nothing in the help or the grouping menu" {
-  var viewer = Viewer(eight_machines)
+  var viewer = Viewer(parsed(eight_machines))
   opened = viewer.press(each("?", "g"))
   expect viewer.press("w") == opened and folder().is_empty()
 }
 
 test "the help gives w, and fits on 80 columns by 24 rows" {
-  var viewer = Viewer(eight_machines)
-  shown = viewer.press("?").join("\n")
+  var viewer = Viewer(parsed(eight_machines))
+  shown = viewer.press("?")
   for part in [
     " Help ",
     "w                   write the tile's sick machines to sick-N.txt",
@@ -133,12 +114,12 @@ test "the help gives w, and fits on 80 columns by 24 rows" {
 
 test "in a folder that can't be written to, w says why and the program goes on" {
   file_details.chmod(".", 0o555)
-  var viewer = Viewer(eight_machines)
-  expect viewer.press("w")[bottom] == "Can't write sick-1.txt: access is denied"
+  var viewer = Viewer(parsed(eight_machines))
+  expect viewer.press("w").bottom_line() == "Can't write sick-1.txt: access is denied"
   expect folder().is_empty() and not viewer.session.has_quit()
 
   file_details.chmod(".", 0o755)
-  expect viewer.press("w")[bottom] == "Wrote 3 sick machines to sick-1.txt"
+  expect viewer.press("w").bottom_line() == "Wrote 3 sick machines to sick-1.txt"
 }
 
 fn numbered_lines(first: Int, last: Int) -> Text {
@@ -152,20 +133,21 @@ test "w saves the selected tile whichever is ranked, and isn't a step to undo" {
     text.add("m{at},{word},b,r,k,{if at < 1300 { "new" } else { "old" }}\n")
   }
 
-  var viewer = Viewer(text)
-  expect viewer.press("1w")[bottom] == "Wrote 1,200 sick machines to sick-1.txt"
+  var viewer = Viewer(parsed(text))
+  expect viewer.press("1w").bottom_line() == "Wrote 1,200 sick machines to sick-1.txt"
   shown = viewer.press("i{end}w")
-  expect shown[1].contains("Suspects in #1")
-  expect shown[bottom] == "Wrote 5 sick machines to sick-2.txt"
+  expect shown.lines[1].contains("Suspects in #1")
+  expect shown.bottom_line() == "Wrote 5 sick machines to sick-2.txt"
 
-  expect not viewer.press("u").any(line => line.contains("#1"))
+  expect not viewer.press("u").contains("#1")
   expect folder()
     == [("sick-1.txt", numbered_lines(0, 1199)), ("sick-2.txt", numbered_lines(1300, 1304))]
 }
 
 test "a name is saved whole, with ? for a line break" {
   long = "a".repeat(300)
-  var viewer = Viewer("machine,health,building,row,rack\n{long},sick,b,r,k\n\"b\nc\",sick,b,r,k")
-  expect viewer.press("w")[bottom] == "Wrote 2 sick machines to sick-1.txt"
+  var viewer =
+    Viewer(parsed("machine,health,building,row,rack\n{long},sick,b,r,k\n\"b\nc\",sick,b,r,k"))
+  expect viewer.press("w").bottom_line() == "Wrote 2 sick machines to sick-1.txt"
   expect folder() == [("sick-1.txt", "{long}\nb?c\n")]
 }

@@ -2,6 +2,7 @@
 import extra/term_ui as ui
 import extra/tui { Frame, Run }
 import ./app { App }
+import ./inquiry_view
 import ./looks
 import ./view
 
@@ -18,6 +19,37 @@ pub fn at_rest(edit session: ui.Session, edit state: App) -> Text {
   _ = render(edit session, edit state)
   state.flight = none
   render(edit session, edit state)
+}
+
+pub data Screen { columns: Size, lines: List<Text> }
+
+pub fn Screen.of(frame: Frame) -> Screen {
+  Screen { columns: frame.columns, lines: frame.text().lines().map(line => copy line) }
+}
+
+pub fn Screen.text(self) -> Text { @lines.join("\n") }
+
+pub fn Screen.contains(self, part: Str) -> Bool { @text().contains(part) }
+
+pub fn Screen.title(self) -> Str { @lines[0] }
+
+// The three lines below the wall, from the top down.
+pub fn Screen.path_line(self) -> Str { @lines[@lines.size - 3] }
+pub fn Screen.machine_line(self) -> Str { @lines[@lines.size - 2] }
+pub fn Screen.bottom_line(self) -> Str { @lines[@lines.size - 1] }
+
+// Returns the path to the selected tile, without its counts.
+pub fn Screen.path(self) -> Text { @path_line().cut_text("  ").0 }
+
+// These need a screen that's wide enough for the whole panel.
+pub fn Screen.without_panel(self) -> List<Text> {
+  @lines.map(line => cut_out(line, 0, @columns - inquiry_view.width))
+}
+
+pub fn Screen.wall(self) -> List<Text> { copy @without_panel()[1..@lines.size - 3] }
+
+pub fn Screen.panel(self) -> List<Text> {
+  @lines[1..@lines.size - 3].map(line => cut_out(line, @columns - inquiry_view.width, @columns))
 }
 
 pub fn cut_out(line: Str, from: Size, to: Size) -> Text {

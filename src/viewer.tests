@@ -1,0 +1,52 @@
+// Presses keys and draws the screen with no terminal, for the other modules' tests.
+import extra/term_ui as ui
+import extra/tui { Frame }
+import ./app { App }
+import ./fleet { Fleet }
+import ./screens { Screen }
+import ./shade { Ink }
+import ./view
+
+pub data Viewer { state: App, session: ui.Session }
+
+// Opens a fleet, and draws its first frame.
+pub fn Viewer.new(whole: Fleet, size: (Int, Int) = (80, 24)) -> Viewer {
+  var viewer = Viewer { state: App.new(whole), session: ui.Session.new(size) }
+  _ = viewer.frame()
+  viewer
+}
+
+// Handles what was sent to the session, and draws one frame.
+pub fn Viewer.frame(edit self, ink: Ink = :marks) -> Frame {
+  @session.render((edit provider) => with ui.View = edit provider { view.show(edit @state, ink) })
+}
+
+// Returns the first frame after these keys, in which specks may be flying.
+pub fn Viewer.send(edit self, keys: Str) -> Screen {
+  @session.send_keys(keys)
+  Screen.of(@frame())
+}
+
+// Returns the screen at rest after these keys. It skips the specks' flight, which is slow to draw.
+pub fn Viewer.press(edit self, keys: Str) -> Screen {
+  _ = @send(keys)
+  @state.flight = none
+  Screen.of(@frame())
+}
+
+// Returns each frame after these keys, until nothing is moving.
+pub fn Viewer.play(edit self, keys: Str) -> List<Screen> {
+  var shown: List<Screen> = [@send(keys)]
+  while @session.next_timeout() is some(wait) {
+    @session.advance(wait)
+    shown.push(Screen.of(@frame()))
+  }
+
+  shown
+}
+
+// Returns the screen that these keys would end on, and leaves this viewer as it is.
+pub fn Viewer.after(self, keys: Str) -> Screen {
+  var tried = copy self
+  tried.play(keys).last() else panic("there's always a frame")
+}
