@@ -1,25 +1,7 @@
 // Reads the screen, for the other modules' tests.
-import extra/term_ui as ui
 import extra/tui { Frame, Run }
-import ./app { App }
 import ./inquiry_view
 import ./looks
-import ./view
-
-pub fn render(edit session: ui.Session, edit state: App) -> Text {
-  frame = session.render((edit provider) => with ui.View = edit provider {
-    view.show(edit state, :marks)
-  })
-
-  frame.text()
-}
-
-// Handles the keys that were sent, and returns the screen as it is when the specks have landed.
-pub fn at_rest(edit session: ui.Session, edit state: App) -> Text {
-  _ = render(edit session, edit state)
-  state.flight = none
-  render(edit session, edit state)
-}
 
 pub data Screen { columns: Size, lines: List<Text> }
 

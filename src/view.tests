@@ -1,4 +1,3 @@
-// A Session runs the view with no terminal.
 import csv
 import io
 import system { FakeDisk }
@@ -6,88 +5,68 @@ import ./demo
 import ./fleet { Fleet, Machine }
 import ./keyboard { Step, down, end, escape, home, page_down, right, up }
 import ./looks
+import ./page { Tile }
 import ./partition { Span }
 import ./plain_outline { Node, Number, PlainOutline, label_of, meets }
 import ./ranking
-import ./samples { Cluster, Server, crowd_of, fleet_of, fleet_of_clusters, plain_tally }
-import ./screens { cut_out, render }
-import ./snapshot
+import ./samples { Cluster, Server, crowd_of, fleet_of, fleet_of_clusters, parsed, plain_tally }
+import ./screens { Screen, cut_out }
+import ./viewer { Viewer }
 import ./wall { Level }
 
 with Fs, Disk, FileInfo, FileControl = FakeDisk.new()
 
 // The demo, with 12,000 machines.
-fn small_demo() -> App { App.new(snapshot.parse(demo.snapshot(3))) }
+fn small_demo(size: (Int, Int) = (100, 30)) -> Viewer { Viewer(parsed(demo.snapshot(3)), size) }
 
-// Returns each frame until nothing is moving.
-fn frames(edit session: ui.Session, edit state: App) -> List<Text> {
-  var shown: List<Text> = [render(edit session, edit state)]
-  while session.next_timeout() is some(wait) {
-    session.advance(wait)
-    shown.push(render(edit session, edit state))
-  }
-
-  shown
-}
-
-// Returns the text on the screen after these keys are typed.
-fn screen_after(keys: Str, size: (Int, Int) = (100, 30)) -> Text {
-  var state = small_demo(), session = ui.Session.new(size)
-  _ = render(edit session, edit state)
-  session.send_keys(keys)
-  frames(edit session, edit state).last() else panic("there's always a frame")
-}
+fn full_demo(size: (Int, Int)) -> Viewer { Viewer(parsed(demo.snapshot()), size) }
 
 test "the wall opens on the buildings, with the three counts and a sick machine selected" {
-  screen = screen_after("")
-  expect screen.starts_with("12,000 machines  163 sick  11,508 healthy  329 silent")
+  screen = small_demo().after("")
+  expect screen.title().starts_with("12,000 machines  163 sick  11,508 healthy  329 silent")
   expect screen.contains("◆ m003040 sick in east/r01/k01")
   for name in ["east", "north", "south", "west"] { expect screen.contains(name) }
 }
 
-// Returns the path to the selected tile.
-fn path_after(keys: Str, size: (Int, Int) = (100, 30)) -> Text {
-  screen_after(keys, size).lines()[size.1 - 3].cut_text("  ").0
-}
-
 test "zooming goes from buildings through rows and racks to one machine, and back" {
-  expect path_after("") == "east"
-  expect path_after("+") == "east › r01"
-  expect path_after("++") == "east › r01 › k01"
-  expect path_after("\r\r\r") == "east › r01 › k01 › m003040"
-  expect screen_after("++++++------") == screen_after("")
+  viewer = small_demo()
+  expect viewer.after("").path() == "east"
+  expect viewer.after("+").path() == "east › r01"
+  expect viewer.after("++").path() == "east › r01 › k01"
+  expect viewer.after("\r\r\r").path() == "east › r01 › k01 › m003040"
+  expect viewer.after("++++++------") == viewer.after("")
 }
 
 test "zooming out of the demo stops at the racks, the rows and the buildings" {
   set_time_limit(120s)
-  var state = App.new(snapshot.parse(demo.snapshot())), session = ui.Session.new((100, 30))
-  _ = render(edit session, edit state)
-  session.send_keys("+++")
-  for path in ["east › r01 › k02", "east › r01", "east"] {
-    session.send_keys("-")
-    expect render(edit session, edit state).lines()[27].cut_text("  ").0 == path
-  }
+  var viewer = full_demo((100, 30))
+  _ = viewer.press("+++")
+  for path in ["east › r01 › k02", "east › r01", "east"] { expect viewer.press("-").path() == path }
 }
 
 test "the arrows move between tiles, and stop at the edges" {
-  expect path_after(right) == "north" and path_after(down) == "south"
-  expect path_after("ljjl") == "west" and path_after("l{up}") == "north"
-  expect path_after("lj{down}h") == "south" and path_after("jlk{home}h") == "east"
+  viewer = small_demo()
+  expect viewer.after(right).path() == "north" and viewer.after(down).path() == "south"
+  expect viewer.after("ljjl").path() == "west" and viewer.after("l{up}").path() == "north"
+  expect viewer.after("lj{down}h").path() == "south" and viewer.after("jlk{home}h").path() == "east"
 }
 
 test "going right from a row's last rack leads into the next row" {
-  expect path_after("++{end}") == "east › r01 › k25"
-  expect path_after("++{end}l") == "east › r02 › k01"
+  viewer = small_demo()
+  expect viewer.after("++{end}").path() == "east › r01 › k25"
+  expect viewer.after("++{end}l").path() == "east › r02 › k01"
 }
 
 test "tiles that don't fit are on further pages" {
-  expect screen_after("+++", (80, 10)).contains("page 3 of 3")
-  expect screen_after("+++{home}", (80, 10)).contains("page 1 of 3")
-  expect path_after("+++{home}{page_down}", (80, 10)).ends_with("m003019")
+  viewer = small_demo((80, 10))
+  expect viewer.after("+++").contains("page 3 of 3")
+  expect viewer.after("+++{home}").contains("page 1 of 3")
+  expect viewer.after("+++{home}{page_down}").path().ends_with("m003019")
 }
 
 test "n visits each sick machine in turn, and N goes back" {
-  var state = small_demo(), visited = Set<Size>()
+  viewer = small_demo()
+  var state = copy viewer.state, visited = Set<Size>()
   first = state.selected
   for _ in 0..163 {
     expect state.machine().health == :sick
@@ -96,91 +75,98 @@ test "n visits each sick machine in turn, and N goes back" {
   }
 
   expect visited.size == 163 and state.selected == first
-  expect path_after("N") == "west" and screen_after("Nn") == screen_after("")
+  expect viewer.after("N").path() == "west" and viewer.after("Nn") == viewer.after("")
 }
 
 test "the last zoom lists the machine's attributes, which scroll if they don't fit" {
-  screen = screen_after("++++")
-  expect screen.lines()[6].starts_with("rack=east/r01/k01 ")
-  expect screen.lines()[7].starts_with("   2.5%  1 sick  39 healthy  0 silent ")
+  viewer = small_demo()
+  screen = viewer.after("++++")
+  expect screen.lines[6].starts_with("rack=east/r01/k01 ")
+  expect screen.lines[7].starts_with("   2.5%  1 sick  39 healthy  0 silent ")
   expect screen.contains("os=linux")
-  expect not screen_after("++++", (80, 14)).contains("os=linux")
-  expect screen_after("++++" + "j".repeat(20), (80, 14)).contains("os=linux")
-  expect path_after("++++h") == "east › r01 › k01 › m003039"
+  expect viewer.after("++++h").path() == "east › r01 › k01 › m003039"
+
+  short = small_demo((80, 14))
+  expect not short.after("++++").contains("os=linux")
+  expect short.after("++++" + "j".repeat(20)).contains("os=linux")
 }
 
 test "g regroups the wall, and the selected machine stays in view" {
-  by_version = screen_after("++gjjjj{down}\r")
-  expect by_version.lines()[0].ends_with("by version")
-  expect by_version.lines()[1].starts_with("25.0-rc1")
-  expect by_version.count("◆") == 2 and by_version.contains("◆ m003040")
+  viewer = small_demo()
+  by_version = viewer.after("++gjjjj{down}\r")
+  expect by_version.title().ends_with("by version")
+  expect by_version.lines[1].starts_with("25.0-rc1")
+  expect by_version.text().count("◆") == 2 and by_version.contains("◆ m003040")
 
-  expect path_after("gjj\r") == "east/r01/k01"
-  expect path_after("gjj\r{home}") == "west/r02/k14"
+  expect viewer.after("gjj\r").path() == "east/r01/k01"
+  expect viewer.after("gjj\r{home}").path() == "west/r02/k14"
 
   // In a fleet this small, the one rack on feed west-17 is the failing one.
-  expect path_after("gjjjj\r{home}") == "west-17" and path_after("gjjjj\r{home}l") == "east-7"
+  expect viewer.after("gjjjj\r{home}").path() == "west-17"
+    and viewer.after("gjjjj\r{home}l").path() == "east-7"
 }
 
 test "zooming passes over levels that don't divide the group" {
-  expect path_after("gjj\r+") == "east/r01/k01 › m003040"
-  expect path_after("gjj\r+-") == "east/r01/k01"
-  expect path_after("gjjjj\r+") == "east-27 › east › r01"
+  viewer = small_demo()
+  expect viewer.after("gjj\r+").path() == "east/r01/k01 › m003040"
+  expect viewer.after("gjj\r+-").path() == "east/r01/k01"
+  expect viewer.after("gjjjj\r+").path() == "east-27 › east › r01"
 }
 
 test "a dialog takes the keys until it's closed" {
-  expect screen_after("?").contains("zoom in")
-  expect screen_after("?l+{escape}") == screen_after("")
-  expect screen_after("gjj{escape}") == screen_after("")
+  viewer = small_demo()
+  expect viewer.after("?").contains("zoom in")
+  expect viewer.after("?l+{escape}") == viewer.after("")
+  expect viewer.after("gjj{escape}") == viewer.after("")
 }
 
 test "choosing a suspect gathers its machines, and the leftovers are ranked in turn" {
-  expect screen_after("").contains("1 firmware=4.2.1 + nic=cx6")
-  expect path_after("++1{home}") == "#1 firmware=4.2.1 + nic=cx6"
-  expect screen_after("1{home}").contains("nic=cx6  72 sick  8 healthy  3 silent")
-  expect screen_after("1").contains("1 rack=west/r02/k14")
-  expect screen_after("2").contains("#1 rack=west/r02/k14")
-  expect screen_after("1111").contains("Nothing separates the sick")
+  viewer = small_demo()
+  expect viewer.after("").contains("1 firmware=4.2.1 + nic=cx6")
+  expect viewer.after("++1{home}").path() == "#1 firmware=4.2.1 + nic=cx6"
+  expect viewer.after("1{home}").contains("nic=cx6  72 sick  8 healthy  3 silent")
+  expect viewer.after("1").contains("1 rack=west/r02/k14")
+  expect viewer.after("2").contains("#1 rack=west/r02/k14")
+  expect viewer.after("1111").contains("Nothing separates the sick")
 }
 
 test "the specks fly into their block in less than a second, or at once if a key is pressed" {
-  var state = small_demo(), session = ui.Session.new((100, 30))
-  _ = render(edit session, edit state)
-  session.send_keys("1")
-  shown = frames(edit session, edit state)
+  var viewer = small_demo()
+  shown = viewer.play("1")
   expect flight.frame_time * shown.size < 1s and Set.of(shown).size > 10
 
   // The block is at the top left.
-  red_in_block = shown.map(screen => screen.lines()[4].char_list()[..20].count(c => c == '#'))
+  red_in_block = shown.map(screen => screen.lines[4].char_list()[..20].count(c => c == '#'))
   expect red_in_block[0] <= 2 and red_in_block[shown.size - 1] >= 12
 
-  session.send_keys("1l")
-  expect frames(edit session, edit state).size == 1
+  expect viewer.play("1l").size == 1
 }
 
 test "u undoes an explanation, and a number with no suspect does nothing" {
-  expect screen_after("11u") == screen_after("1")
-  expect screen_after("1uu") == screen_after("")
-  expect screen_after("++9") == screen_after("++")
+  viewer = small_demo()
+  expect viewer.after("11u") == viewer.after("1")
+  expect viewer.after("1uu") == viewer.after("")
+  expect viewer.after("++9") == viewer.after("++")
 }
 
 test "grouping by an attribute keeps the blocks, and divides the leftovers" {
-  screen = screen_after("1gjjjjj\r")
-  expect screen.lines()[1].starts_with("#1 firmware") and screen.contains("rest of 25.0-rc1")
+  screen = small_demo().after("1gjjjjj\r")
+  expect screen.lines[1].starts_with("#1 firmware") and screen.contains("rest of 25.0-rc1")
 }
 
 test "the suspects scroll on a short screen" {
-  expect not screen_after("1", (80, 12)).contains("Leftovers")
-  expect screen_after("1]]]]]", (80, 12)).contains("Leftovers")
+  viewer = small_demo((80, 12))
+  expect not viewer.after("1").contains("Leftovers")
+  expect viewer.after("1]]]]]").contains("Leftovers")
 }
 
 test "the next ranking is shown from its top, though the last one was scrolled" {
-  expect screen_after("1]]]]]1", (80, 12)).contains(" 1 rack=east/r02/k04")
+  expect small_demo((80, 12)).after("1]]]]]1").contains(" 1 rack=east/r02/k04")
 }
 
 test "on 80 columns, a long path keeps its counts" {
-  path = screen_after("1{home}++++", (80, 24)).lines()[21]
-  expect path.ends_with("  1 sick  0 healthy  0 silent")
+  screen = small_demo((80, 24)).after("1{home}++++")
+  expect screen.path_line().ends_with("  1 sick  0 healthy  0 silent")
 }
 
 test "a path that's too long loses its outer names first" {
@@ -196,17 +182,13 @@ test "a path that's too long loses its outer names first" {
 
 test "on 80 columns, the title has the whole page number" {
   set_time_limit(120s)
-  var state = App.new(snapshot.parse(demo.snapshot())), session = ui.Session.new((80, 24))
-  _ = render(edit session, edit state)
-  session.send_keys("1gjj\r{end}")
-  expect render(edit session, edit state).lines()[0].contains("page 126 of 126")
+  expect full_demo((80, 24)).after("1gjj\r{end}").title().contains("page 126 of 126")
 }
 
 test "in the demo, every speck has a contrast of 2 to 1 against the healthy dots" {
   set_time_limit(120s)
-  var state = App.new(snapshot.parse(demo.snapshot())), session = ui.Session.new((80, 24))
-  frame =
-    session.render((edit provider) => with ui.View = edit provider { show(edit state, :colors) })
+  var viewer = full_demo((80, 24))
+  frame = viewer.frame(:colors)
   cells = screens.cells(frame)[1..21].flat_map(row => copy row[..80 - inquiry_view.width])
   var reds = List<tui.Color>(), grays = List<tui.Color>()
   for cell in cells {
@@ -225,71 +207,62 @@ test "in the demo, every speck has a contrast of 2 to 1 against the healthy dots
   }
 }
 
-// Returns the lines at 120x30, zoomed to one rack's machines.
-fn rack_of(names: [Text]) -> List<Text> {
+// Returns the screen at 120x30, zoomed to one rack's machines.
+fn rack_of(names: [Text]) -> Screen {
   rows = names.map(name => "{name},healthy,b,r,k\n").join("")
-  var state = App.new(snapshot.parse("machine,health,building,row,rack\n{rows}"))
-  var session = ui.Session.new((120, 30))
-  _ = render(edit session, edit state)
-  session.send_keys("+")
-  render(edit session, edit state).lines().map(line => copy line)
+  Viewer(parsed("machine,health,building,row,rack\n{rows}"), (120, 30)).after("+")
 }
 
 // Returns the words on the wall that have a digit. Those are the headings, if the tiles are too
 // short for counts.
-fn headings_in(lines: [Text], size: (Int, Int)) -> List<Text> {
-  on_wall = lines[1..size.1 - 3].map(line => cut_out(line, 0, size.0 - inquiry_view.width))
-  on_wall.flat_map(
-    line => line.words()
-      .filter(word => word.bytes.any(byte => byte.is_digit()))
-      .map(word => copy word)
-  )
+fn headings_in(screen: Screen) -> List<Text> {
+  words = screen.wall().flat_map(line => line.words().map(word => copy word))
+  words.filter(word => word.bytes.any(byte => byte.is_digit()))
 }
 
 test "the demo's pages show every rack once, whichever tile of each is selected" {
   set_time_limit(120s)
   (size, per_page) = each(((120, 40), 108), ((200, 60), 336))
-  var state = App.new(snapshot.parse(demo.snapshot())), session = ui.Session.new(size)
-  _ = render(edit session, edit state)
-  session.send_keys("gjj\r{home}")
-  _ = render(edit session, edit state)
+  var viewer = full_demo(size)
+  _ = viewer.press("gjj\r{home}")
 
-  var seen = List<Text>(), on_page = List<Text>(), tiles = List<page.Tile>()
+  var seen = List<Text>(), on_page = List<Text>(), tiles = List<Tile>()
   for rack in 0..2500 {
-    shown = state.page(size.0 - inquiry_view.width, size.1 - text_rows)
+    shown = viewer.page(size)
     if rack % per_page == 0 { tiles = shown.tiles }
     expect shown.tiles == tiles
 
     // Drawing is slow, so the screen is only read with the first, a middle or the last tile
     // selected.
     if [0, per_page / 2, tiles.size - 1].has(rack % per_page) {
-      lines = render(edit session, edit state).lines().map(line => copy line)
+      screen = Screen.of(viewer.frame())
       if rack % per_page == 0 {
-        on_page = headings_in(lines, size)
+        on_page = headings_in(screen)
         seen += on_page
       }
 
-      expect headings_in(lines, size) == on_page
-      expect lines[0].contains("page {rack / per_page + 1} of {2500.ceil_div(per_page)},")
+      expect headings_in(screen) == on_page
+      expect screen.title().contains("page {rack / per_page + 1} of {2500.ceil_div(per_page)},")
     }
 
-    state.move(:right, shown)
+    viewer.state.move(:right, shown)
   }
 
-  racks = state.snapshot.machines.map(machine => machine.features[fleet.rack])
-  expect seen.sorted() == Set.of(racks).map(rack => state.snapshot.full_name(rack)).sorted()
+  whole = viewer.state.snapshot.value
+  racks = whole.machines.map(machine => machine.features[fleet.rack])
+  expect seen.sorted() == Set.of(racks).map(rack => whole.full_name(rack)).sorted()
 }
 
 test "machines with long names are told apart on their tiles" {
   numbers = List.filled_by(40, at => at.zero_pad(4))
-  lines = rack_of(numbers.map(number => "prod-search-frontend-euw1-{number}.example.net"))
-  expect headings_in(lines, (120, 30)) == numbers.map(number => "…{number}…")
-  expect lines[28].starts_with("◇ prod-search-frontend-euw1-0000.example.net healthy")
+  screen = rack_of(numbers.map(number => "prod-search-frontend-euw1-{number}.example.net"))
+  expect headings_in(screen) == numbers.map(number => "…{number}…")
+  expect screen.machine_line().starts_with("◇ prod-search-frontend-euw1-0000.example.net healthy")
 }
 
 test "names that fit their tiles stay whole" {
   names = List.filled_by(40, at => "web{at + 1}")
-  expect headings_in(rack_of(names), (120, 30)) == names
+  expect headings_in(rack_of(names)) == names
 }
 
 test "a line break in a suspect is shown as ?, before and after it's chosen" {
@@ -298,27 +271,22 @@ test "a line break in a suspect is shown as ?, before and after it's chosen" {
     text.add(if at < 58 { "m{at},sick,b,r,k,\"disk\nfail\"\n" } else { "m{at},ok,b,r,k,ok\n" })
   }
 
-  var state = App.new(snapshot.parse(text)), session = ui.Session.new((80, 24))
+  var viewer = Viewer(parsed(text))
   for (pressed, number) in [("", "1"), ("1", "#1")] {
-    session.send_keys(pressed)
-    panel = render(edit session, edit state).lines().map(line => cut_out(line, 48, 80))
-    expect panel.has("{number} note=disk?fail")
+    expect viewer.send(pressed).panel().has("{number} note=disk?fail")
   }
 }
 
 test "the panel says why it has no suspects" (health: Health) {
   server = Server { health, building: 0, row: 0, rack: 0, feed: 0, version: 0 }
-  var state = App.new(fleet_of([server])), session = ui.Session.new((80, 24))
   reason = if health == :sick { "There's no healthy machine" } else { "There's no sick machine" }
-  expect render(edit session, edit state).contains(reason)
+  expect Viewer(fleet_of([server])).after("").contains(reason)
 }
 
 test "q works on a terminal that's too small to show anything" {
-  var state = small_demo(), session = ui.Session.new((each(1, 2, 9), each(1, 2, 4, 5)))
-  _ = render(edit session, edit state)
-  session.send_keys("+l1q")
-  _ = render(edit session, edit state)
-  expect session.has_quit()
+  var viewer = small_demo((each(1, 2, 9), each(1, 2, 4, 5)))
+  _ = viewer.send("+l1q")
+  expect viewer.session.has_quit()
 }
 
 fn diamond_for(machine: Machine) -> Str {
@@ -338,20 +306,18 @@ test "whatever is pressed or resized, the selection is in view and the counts ad
   steps: List<(Step, Columns, Rows)>,
 ) {
   set_time_limit(120s)
-  servers = crowd_of([first] + others.first_items(20))
-  var state = App.new(fleet_of(servers)), session = ui.Session.new((80, 24))
-  _ = render(edit session, edit state)
+  var viewer = Viewer(fleet_of(crowd_of([first] + others.first_items(20))))
   for (step, columns, rows) in steps.first_items(30) {
-    (before, asked) = (state.selected, state.inquiry)
-    session.advance(flight.frame_time)
-    session.resize((columns, rows))
-    session.send_keys(step.keys)
-    screen = render(edit session, edit state)
+    (before, asked) = (viewer.state.selected, viewer.state.inquiry)
+    viewer.session.advance(flight.frame_time)
+    viewer.session.resize((columns, rows))
+    screen = viewer.send(step.keys)
+    state = viewer.state
     if step.keeps_selection { expect state.selected == before }
 
     // One diamond is beside the machine's name, and the other is on the wall.
     expect screen.contains("{diamond_for(state.machine())} {state.machine().name} ")
-    expect screens.count_diamonds(screen) == if state.level == :details { 1 } else { 2 }
+    expect screens.count_diamonds(screen.text()) == if state.level == :details { 1 } else { 2 }
 
     // A new block has the machines that its suspect was ranked on.
     if step.keys.to_int() is some(digit) and asked.suspects.get(digit - 1) is some(chosen) {
@@ -393,19 +359,17 @@ fn plain_stops(state: App) -> List<Level> {
 
 // Takes the steps, and then zooms all the way in and out, under each grouping and in a block.
 fn expect_true_zooms(clusters: [Cluster], steps: [Step]) {
-  var state = App.new(fleet_of_clusters(clusters)), session = ui.Session.new((80, 24))
-  _ = render(edit session, edit state)
+  var viewer = Viewer(fleet_of_clusters(clusters))
   round_trip = List.filled(6, Step.zoom_in.keys) + List.filled(6, Step.zoom_out.keys)
   rearrangements =
     ["", "gj\r", "gj\r", "gj\r", "gj\r", "1{home}"].map(pressed => [pressed] + round_trip)
   for pressed in steps.map(step => step.keys) + rearrangements.flat_map(presses => presses) {
-    (before, stops) = (Int(state.level), plain_stops(state))
-    session.send_keys(pressed)
-    _ = render(edit session, edit state)
+    (before, stops) = (Int(viewer.state.level), plain_stops(viewer.state))
+    _ = viewer.send(pressed)
     if pressed == Step.zoom_in.keys {
-      expect state.level == (stops.first_where(level => Int(level) > before) else :details)
+      expect viewer.state.level == (stops.first_where(level => Int(level) > before) else :details)
     } else if pressed == Step.zoom_out.keys {
-      expect state.level == (stops.last_where(level => Int(level) < before) else :section)
+      expect viewer.state.level == (stops.last_where(level => Int(level) < before) else :section)
     }
   }
 }
@@ -448,10 +412,10 @@ fn machines_in(state: App, span: Span) -> List<Machine> {
   state.wall.order[span.start..span.end].map(id => state.snapshot.machines[id])
 }
 
-fn expect_true_headings(state: App, lines: [Str]) {
-  for tile in state.page(wall_columns, large_screen.1 - text_rows).tiles {
+fn expect_true_headings(viewer: Viewer, lines: [Text]) {
+  for tile in viewer.page(large_screen).tiles {
     if tile.rect.height < 6 { continue }
-    counted = plain_tally(machines_in(state, tile.span))
+    counted = plain_tally(machines_in(viewer.state, tile.span))
     var parts = [(counted.sick, "sick"), (counted.silent, "silent"), (counted.healthy, "healthy")]
       .filter(((count, _)) => count > 0)
       .map(((count, word)) => "{count} {word}")
@@ -462,7 +426,7 @@ fn expect_true_headings(state: App, lines: [Str]) {
   }
 }
 
-fn expect_true_details(state: App, lines: [Str]) {
+fn expect_true_details(state: App, lines: [Text]) {
   for at, feature in state.machine().features {
     sharing = state.snapshot.machines.filter(machine => machine.features[at] == feature)
     expect cut_out(lines[2 + 2 * at], 0, wall_columns) == state.snapshot.describe(feature)
@@ -505,7 +469,7 @@ fn explained_rows(nodes: [Node], outer: Number, whole: Fleet, plain: PlainOutlin
   rows
 }
 
-fn expect_true_panel(whole: Fleet, plain: PlainOutline, lines: [Str]) {
+fn expect_true_panel(whole: Fleet, plain: PlainOutline, screen: Screen) {
   ranked = plain.own_machines(plain.ranked, whole)
   suspects = ranking.rank(whole, ranked)
   titles = "rate sick healthy silent"
@@ -523,8 +487,7 @@ fn expect_true_panel(whole: Fleet, plain: PlainOutline, lines: [Str]) {
   }
 
   // Long lines wrap, so this compares just the words.
-  panel = lines[1..lines.size - 3].map(line => cut_out(line, wall_columns, large_screen.0))
-  expect panel.join(" ").words().list().join(" ") == expected.join(" ")
+  expect screen.panel().join(" ").words().list().join(" ") == expected.join(" ")
 }
 
 fn why_none(left: [Machine]) -> Text {
@@ -556,22 +519,19 @@ fn follow(edit plain: PlainOutline, pressed: Str, whole: Fleet, selected: Machin
 
 // Presses each of the keys in turn, and recounts all that the screen shows after each.
 fn expect_true_counts(whole: Fleet, presses: [Str]) {
-  var state = App.new(whole), session = ui.Session.new(large_screen), plain = PlainOutline {}
+  var viewer = Viewer(whole, large_screen), plain = PlainOutline {}
   all = whole.machines
-  _ = render(edit session, edit state)
   for pressed in presses {
-    follow(edit plain, pressed, whole, state.machine())
-    session.send_keys(pressed)
+    follow(edit plain, pressed, whole, viewer.state.machine())
 
     // Specks would fly between a heading's words.
-    screen = screens.at_rest(edit session, edit state)
-    lines = screen.lines()
-    expect lines[0].starts_with(
-      "{all.size.with_noun("machine", "machines")}  {three_counts(all)}  by"
-    )
+    screen = viewer.press(pressed)
+    state = viewer.state
+    expect screen.title()
+      .starts_with("{all.size.with_noun("machine", "machines")}  {three_counts(all)}  by")
 
     tile = machines_in(state, state.wall.span_at(state.level, state.position()))
-    expect lines[lines.size - 3].ends_with("  {three_counts(tile)}")
+    expect screen.path_line().ends_with("  {three_counts(tile)}")
 
     health = match state.machine().health {
       :sick => "sick"
@@ -580,15 +540,15 @@ fn expect_true_counts(whole: Fleet, presses: [Str]) {
     }
 
     machine = state.machine()
-    expect lines[lines.size - 2].starts_with("{diamond_for(machine)} {machine.name} {health} in ")
+    expect screen.machine_line().starts_with("{diamond_for(machine)} {machine.name} {health} in ")
     if state.level == :details {
-      expect_true_details(state, lines)
+      expect_true_details(state, screen.lines)
     } else {
-      expect_true_headings(state, lines)
+      expect_true_headings(viewer, screen.lines)
     }
 
     expect_true_blocks(state, plain)
-    expect_true_panel(whole, plain, lines)
+    expect_true_panel(whole, plain, screen)
   }
 }
 
@@ -616,7 +576,7 @@ fn layered_faults() -> Fleet {
     }
   }
 
-  samples.parsed(text)
+  parsed(text)
 }
 
 // Single keys seldom get far inside, so these are a few each.
@@ -660,20 +620,17 @@ fn plain_sick_in_tile(state: App) -> List<Machine> {
 
 // Presses w after each of these keys, and then at each zoom further in.
 fn expect_true_saves(whole: Fleet, presses: [Str]) {
-  var state = App.new(whole), session = ui.Session.new((80, 24))
-  _ = render(edit session, edit state)
+  var viewer = Viewer(whole)
   for pressed in presses + ["", "+", "+", "+", "+"] {
-    session.send_keys("{pressed}z")  // The z has no job, and ends the last message.
-    screen = screens.at_rest(edit session, edit state)
-    (before, sick) = (copy state, plain_sick_in_tile(state))
-    session.send_keys("w")
-    after = render(edit session, edit state)
-    expect after.lines()[..23] == screen.lines()[..23] and state.history == before.history
-    expect after.lines()[21].contains("  {sick.size} sick  ")
+    screen = viewer.press("{pressed}z")  // The z has no job, and ends the last message.
+    (history, sick) = (viewer.state.history, plain_sick_in_tile(viewer.state))
+    after = viewer.send("w")
+    expect after.lines[..23] == screen.lines[..23] and viewer.state.history == history
+    expect after.path_line().contains("  {sick.size} sick  ")
     if sick.is_empty() {
-      expect after.lines()[23] == "No sick machine in this tile"
+      expect after.bottom_line() == "No sick machine in this tile"
     } else {
-      expect after.lines()[23].starts_with("Wrote {sick.size} sick machine")
+      expect after.bottom_line().starts_with("Wrote {sick.size} sick machine")
       expect io.read_text("sick-1.txt") == sick.map(machine => "{machine.name}\n").join("")
       io.remove("sick-1.txt")
     }
@@ -716,9 +673,8 @@ test "silent machines are counted apart in tiles, suspects, blocks, leftovers an
 }
 
 test "silent machines are no healthy ones to compare with" {
-  var state = App.new(fleet_of_clusters([cluster(0, 0, (5, 0, 5))]))
-  var session = ui.Session.new((80, 24))
-  expect render(edit session, edit state).contains("There's no healthy machine")
+  viewer = Viewer(fleet_of_clusters([cluster(0, 0, (5, 0, 5))]))
+  expect viewer.after("").contains("There's no healthy machine")
 }
 
 test "when the ranking changes, the screen is as if nothing had been scrolled" (
@@ -726,25 +682,23 @@ test "when the ranking changes, the screen is as if nothing had been scrolled" (
   rows: Rows,
 ) {
   set_time_limit(120s)
-  var state = App.new(fleet_of_clusters([
+  whole = fleet_of_clusters([
     cluster(0, 0, (25, 0, 1)),
     cluster(0, 1, (0, 25, 1)),
     cluster(0, 1, (0, 25, 1)),
     cluster(1, 1, (15, 5, 1)),
     cluster(2, 2, (8, 12, 1)),
-  ]))
+  ])
 
-  var session = ui.Session.new((80, rows))
-  _ = render(edit session, edit state)
+  var viewer = Viewer(whole, (80, rows))
 
   // Whatever the steps are, it ends by choosing a suspect, looking in and out, and undoing.
   for step in steps.first_items(20) + [:explain, :look_inside, :look_outward, :undo] {
-    before = state.inquiry
-    session.send_keys("]]" + step.keys)
-    screen = render(edit session, edit state)
-    if state.inquiry != before {
-      var fresh = ui.Session.new((80, rows))
-      expect screen == render(edit fresh, edit state)
+    before = viewer.state.inquiry
+    screen = viewer.send("]]" + step.keys)
+    if viewer.state.inquiry != before {
+      var fresh = Viewer.undrawn(viewer.state, (80, rows))
+      expect screen == Screen.of(fresh.frame())
     }
   }
 }
@@ -754,7 +708,7 @@ type NameLength = Int where 0 <= it <= 90
 
 // Every name in it, including the last column's, has `filler` in front. Each machine has its own
 // value in that column, so that there are several pages.
-fn app_with_names(filler: Str, servers: [Server]) -> App {
+fn fleet_with_names(filler: Str, servers: [Server]) -> Fleet {
   var writer = csv.Writer.for_programs(',')
   writer.write_row(["machine", "health", "building", "row", "rack", "{filler}serial"])
   for at, server in servers {
@@ -762,7 +716,7 @@ fn app_with_names(filler: Str, servers: [Server]) -> App {
     writer.write_row([names[0], server.health.name, names[1], names[2], names[3], names[0]])
   }
 
-  App.new(snapshot.parse(writer.take_text()))
+  parsed(writer.take_text())
 }
 
 test "whatever the names are, 80 columns have room for the counts, the page and the health" (
@@ -774,21 +728,19 @@ test "whatever the names are, 80 columns have room for the counts, the page and 
 ) {
   set_time_limit(120s)
   servers = crowd_of([first] + others.first_items(10))
-  var state = app_with_names(filler.0 + "x".repeat(filler.1), servers)
-  var session = ui.Session.new(size)
-  _ = render(edit session, edit state)
+  var viewer = Viewer(fleet_with_names(filler.0 + "x".repeat(filler.1), servers), size)
   for pressed in steps.first_items(8).map(step => step.keys) + ["", "g{end}\r", "+++++"] {
-    session.send_keys(pressed)
-    lines = render(edit session, edit state).lines()
-    expect lines[0].contains(three_counts(state.snapshot.machines))
-    page = state.page(size.0 - inquiry_view.width, size.1 - text_rows)
+    screen = viewer.send(pressed)
+    state = viewer.state
+    expect screen.title().contains(three_counts(state.snapshot.machines))
+    page = viewer.page(size)
     if page.page_count() > 1 {
-      expect lines[0].contains("page {page.number()} of {page.page_count()}")
+      expect screen.title().contains("page {page.number()} of {page.page_count()}")
     }
 
     tile = machines_in(state, state.wall.span_at(state.level, state.position()))
-    expect lines[size.1 - 3].ends_with("  {three_counts(tile)}")
-    expect lines[size.1 - 2].contains(" {state.machine().health.name}")
+    expect screen.path_line().ends_with("  {three_counts(tile)}")
+    expect screen.machine_line().contains(" {state.machine().health.name}")
   }
 }
 
@@ -805,13 +757,12 @@ test "no names, keys or tiny screens make it panic, in color or in marks" (
   presses =
     Step.all.map(step => step.keys) + ["g", "?", escape, "\r", "\t", "[", "]", "N", "w", home, end]
   servers = crowd_of([first] + others.first_items(10))
-  var state = app_with_names(filler, servers), session = ui.Session.new((80, 24))
+  var viewer = Viewer.undrawn(App.new(fleet_with_names(filler, servers)), (80, 24))
   for (choice, columns, rows) in steps.first_items(30) {
-    session.advance(flight.frame_time)
-    session.resize((columns * columns, rows))
-    session.send_keys(presses[Int(choice) % presses.size])
-    frame =
-      session.render((edit provider) => with ui.View = edit provider { show(edit state, ink) })
+    viewer.session.advance(flight.frame_time)
+    viewer.session.resize((columns * columns, rows))
+    viewer.session.send_keys(presses[Int(choice) % presses.size])
+    frame = viewer.frame(ink)
     expect (frame.columns, frame.rows) == (columns * columns, rows)
   }
 }

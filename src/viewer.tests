@@ -3,6 +3,8 @@ import extra/term_ui as ui
 import extra/tui { Frame }
 import ./app { App }
 import ./fleet { Fleet }
+import ./inquiry_view
+import ./page { Page }
 import ./screens { Screen }
 import ./shade { Ink }
 import ./view
@@ -11,9 +13,13 @@ pub data Viewer { state: App, session: ui.Session }
 
 // Opens a fleet, and draws its first frame.
 pub fn Viewer.new(whole: Fleet, size: (Int, Int) = (80, 24)) -> Viewer {
-  var viewer = Viewer { state: App.new(whole), session: ui.Session.new(size) }
+  var viewer = Viewer.undrawn(App.new(whole), size)
   _ = viewer.frame()
   viewer
+}
+
+pub fn Viewer.undrawn(take state: App, size: (Int, Int)) -> Viewer {
+  Viewer { state, session: ui.Session.new(size) }
 }
 
 // Handles what was sent to the session, and draws one frame.
@@ -49,4 +55,9 @@ pub fn Viewer.play(edit self, keys: Str) -> List<Screen> {
 pub fn Viewer.after(self, keys: Str) -> Screen {
   var tried = copy self
   tried.play(keys).last() else panic("there's always a frame")
+}
+
+// Returns the page for a screen of this size, which has to have room for the whole panel.
+pub fn Viewer.page(self, size: (Int, Int)) -> Page {
+  @state.page(size.0 - inquiry_view.width, size.1 - 4)  // Four rows have only text.
 }
