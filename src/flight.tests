@@ -1,5 +1,6 @@
 import ./fleet
 import ./samples { Server, fleet_of }
+import ./viewer { small_demo }
 
 type Small = Int where 0 <= it <= 50
 
@@ -25,4 +26,16 @@ test "a speck starts where it was, and stays between its two ends" (
       and at.y + at.height <= max(from.y + from.height, to.y + to.height)
     flight = current.next()
   }
+}
+
+test "the specks fly into their block in less than a second, or at once if a key is pressed" {
+  var viewer = small_demo()
+  shown = viewer.play("1")
+  expect frame_time * shown.size < 1s and Set.of(shown).size > 10
+
+  // The block is at the top left.
+  red_in_block = shown.map(screen => screen.lines[4].char_list()[..20].count(c => c == '#'))
+  expect red_in_block[0] <= 2 and red_in_block[shown.size - 1] >= 12
+
+  expect viewer.play("1l").size == 1
 }

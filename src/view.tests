@@ -1,47 +1,24 @@
 import csv
 import io
 import system { FakeDisk }
-import ./demo
 import ./fleet { Fleet, Machine }
 import ./keyboard { Step, down, end, escape, home, page_down, right, up }
-import ./looks
 import ./page { Tile }
 import ./partition { Span }
 import ./plain_outline { Node, Number, PlainOutline, label_of, meets }
+import ./plain_wall { address }
 import ./ranking
 import ./samples { Cluster, Server, crowd_of, fleet_of, fleet_of_clusters, parsed, plain_tally }
 import ./screens { Screen, cut_out }
-import ./viewer { Viewer }
-import ./wall { Level }
+import ./viewer { Viewer, full_demo, small_demo }
 
 with Fs, Disk, FileInfo, FileControl = FakeDisk.new()
-
-// The demo, with 12,000 machines.
-fn small_demo(size: (Int, Int) = (100, 30)) -> Viewer { Viewer(parsed(demo.snapshot(3)), size) }
-
-fn full_demo(size: (Int, Int)) -> Viewer { Viewer(parsed(demo.snapshot()), size) }
 
 test "the wall opens on the buildings, with the three counts and a sick machine selected" {
   screen = small_demo().after("")
   expect screen.title().starts_with("12,000 machines  163 sick  11,508 healthy  329 silent")
   expect screen.contains("◆ m003040 sick in east/r01/k01")
   for name in ["east", "north", "south", "west"] { expect screen.contains(name) }
-}
-
-test "zooming goes from buildings through rows and racks to one machine, and back" {
-  viewer = small_demo()
-  expect viewer.after("").path() == "east"
-  expect viewer.after("+").path() == "east › r01"
-  expect viewer.after("++").path() == "east › r01 › k01"
-  expect viewer.after("\r\r\r").path() == "east › r01 › k01 › m003040"
-  expect viewer.after("++++++------") == viewer.after("")
-}
-
-test "zooming out of the demo stops at the racks, the rows and the buildings" {
-  set_time_limit(120s)
-  var viewer = full_demo((100, 30))
-  _ = viewer.press("+++")
-  for path in ["east › r01 › k02", "east › r01", "east"] { expect viewer.press("-").path() == path }
 }
 
 test "the arrows move between tiles, and stop at the edges" {
@@ -78,80 +55,11 @@ test "n visits each sick machine in turn, and N goes back" {
   expect viewer.after("N").path() == "west" and viewer.after("Nn") == viewer.after("")
 }
 
-test "the last zoom lists the machine's attributes, which scroll if they don't fit" {
-  viewer = small_demo()
-  screen = viewer.after("++++")
-  expect screen.lines[6].starts_with("rack=east/r01/k01 ")
-  expect screen.lines[7].starts_with("   2.5%  1 sick  39 healthy  0 silent ")
-  expect screen.contains("os=linux")
-  expect viewer.after("++++h").path() == "east › r01 › k01 › m003039"
-
-  short = small_demo((80, 14))
-  expect not short.after("++++").contains("os=linux")
-  expect short.after("++++" + "j".repeat(20)).contains("os=linux")
-}
-
-test "g regroups the wall, and the selected machine stays in view" {
-  viewer = small_demo()
-  by_version = viewer.after("++gjjjj{down}\r")
-  expect by_version.title().ends_with("by version")
-  expect by_version.lines[1].starts_with("25.0-rc1")
-  expect by_version.text().count("◆") == 2 and by_version.contains("◆ m003040")
-
-  expect viewer.after("gjj\r").path() == "east/r01/k01"
-  expect viewer.after("gjj\r{home}").path() == "west/r02/k14"
-
-  // In a fleet this small, the one rack on feed west-17 is the failing one.
-  expect viewer.after("gjjjj\r{home}").path() == "west-17"
-    and viewer.after("gjjjj\r{home}l").path() == "east-7"
-}
-
-test "zooming passes over levels that don't divide the group" {
-  viewer = small_demo()
-  expect viewer.after("gjj\r+").path() == "east/r01/k01 › m003040"
-  expect viewer.after("gjj\r+-").path() == "east/r01/k01"
-  expect viewer.after("gjjjj\r+").path() == "east-27 › east › r01"
-}
-
 test "a dialog takes the keys until it's closed" {
   viewer = small_demo()
   expect viewer.after("?").contains("zoom in")
   expect viewer.after("?l+{escape}") == viewer.after("")
   expect viewer.after("gjj{escape}") == viewer.after("")
-}
-
-test "choosing a suspect gathers its machines, and the leftovers are ranked in turn" {
-  viewer = small_demo()
-  expect viewer.after("").contains("1 firmware=4.2.1 + nic=cx6")
-  expect viewer.after("++1{home}").path() == "#1 firmware=4.2.1 + nic=cx6"
-  expect viewer.after("1{home}").contains("nic=cx6  72 sick  8 healthy  3 silent")
-  expect viewer.after("1").contains("1 rack=west/r02/k14")
-  expect viewer.after("2").contains("#1 rack=west/r02/k14")
-  expect viewer.after("1111").contains("Nothing separates the sick")
-}
-
-test "the specks fly into their block in less than a second, or at once if a key is pressed" {
-  var viewer = small_demo()
-  shown = viewer.play("1")
-  expect flight.frame_time * shown.size < 1s and Set.of(shown).size > 10
-
-  // The block is at the top left.
-  red_in_block = shown.map(screen => screen.lines[4].char_list()[..20].count(c => c == '#'))
-  expect red_in_block[0] <= 2 and red_in_block[shown.size - 1] >= 12
-
-  expect viewer.play("1l").size == 1
-}
-
-test "u undoes an explanation, and a number with no suspect does nothing" {
-  viewer = small_demo()
-  expect viewer.after("11u") == viewer.after("1")
-  expect viewer.after("1uu") == viewer.after("")
-  expect viewer.after("++9") == viewer.after("++")
-}
-
-test "grouping by an attribute keeps the blocks, and divides the leftovers" {
-  screen = small_demo().after("1gjjjjj\r")
-  expect screen.lines[1].starts_with("#1 firmware") and screen.contains("rest of 25.0-rc1")
 }
 
 test "the suspects scroll on a short screen" {
@@ -183,28 +91,6 @@ test "a path that's too long loses its outer names first" {
 test "on 80 columns, the title has the whole page number" {
   set_time_limit(120s)
   expect full_demo((80, 24)).after("1gjj\r{end}").title().contains("page 126 of 126")
-}
-
-test "in the demo, every speck has a contrast of 2 to 1 against the healthy dots" {
-  set_time_limit(120s)
-  var viewer = full_demo((80, 24))
-  frame = viewer.frame(:colors)
-  cells = screens.cells(frame)[1..21].flat_map(row => copy row[..80 - inquiry_view.width])
-  var reds = List<tui.Color>(), grays = List<tui.Color>()
-  for cell in cells {
-    for color in [
-      looks.upper_color(cell.text, cell.style),
-      looks.lower_color(cell.text, cell.style),
-    ] {
-      if looks.of_color(color) == :sick { reds.push_unique(color) }
-      if looks.of_color(color) == :healthy { grays.push_unique(color) }
-    }
-  }
-
-  expect not reds.is_empty() and not grays.is_empty()
-  for red in reds {
-    for gray in grays { expect (looks.contrast(red, gray) else 0) >= 200 }
-  }
 }
 
 // Returns the screen at 120x30, zoomed to one rack's machines.
@@ -335,68 +221,6 @@ test "whatever is pressed or resized, the selection is in view and the counts ad
     expect rest == state.inquiry.leftovers
     expect state.inquiry.suspects.all(each => each.among == state.inquiry.ranked_tally())
   }
-}
-
-// Returns a machine's section, building, row, rack and name, without asking the wall.
-fn address(state: App, machine: Machine) -> List<Text> {
-  block = state.inquiry.outline.blocks.find_where(chosen => {
-    not chosen.is_released
-      and (chosen.inherited + [chosen.condition]).all(each => meets(machine, each))
-  })
-
-  section = if block is some(number) { "#{number}" } else { "{machine.features[state.grouping]}" }
-  [section] + machine.features[..3].map(feature => "{feature}") + [machine.name]
-}
-
-// Returns the outermost and innermost levels, and any at which the selected machine's address first
-// differs from another's.
-fn plain_stops(state: App) -> List<Level> {
-  selected = address(state, state.machine())
-  depths =
-    state.snapshot.machines.map(machine => address(state, machine).common_prefix(selected).size)
-  Level.all.filter(level => level is :section | :details or depths.has(Int(level)))
-}
-
-// Takes the steps, and then zooms all the way in and out, under each grouping and in a block.
-fn expect_true_zooms(clusters: [Cluster], steps: [Step]) {
-  var viewer = Viewer(fleet_of_clusters(clusters))
-  round_trip = List.filled(6, Step.zoom_in.keys) + List.filled(6, Step.zoom_out.keys)
-  rearrangements =
-    ["", "gj\r", "gj\r", "gj\r", "gj\r", "1{home}"].map(pressed => [pressed] + round_trip)
-  for pressed in steps.map(step => step.keys) + rearrangements.flat_map(presses => presses) {
-    (before, stops) = (Int(viewer.state.level), plain_stops(viewer.state))
-    _ = viewer.send(pressed)
-    if pressed == Step.zoom_in.keys {
-      expect viewer.state.level == (stops.first_where(level => Int(level) > before) else :details)
-    } else if pressed == Step.zoom_out.keys {
-      expect viewer.state.level == (stops.last_where(level => Int(level) < before) else :section)
-    }
-  }
-}
-
-test "each zoom stops at the next level that has several tiles, under any arrangement" (
-  first: Cluster,
-  others: List<Cluster>,
-  loners: List<Server>,
-  steps: List<Step>,
-) {
-  set_time_limit(120s)
-  alone = loners.first_items(8).map(server => Cluster { server, sick: 0, healthy: 0, silent: 0 })
-  expect_true_zooms([first] + others.first_items(7) + alone, steps.first_items(12))
-}
-
-test "zooming stops at just the levels that divide a group, whichever of them do" {
-  // Both feeds have machines in the first rack, and may have some in another building, row or rack.
-  places = [(0, 0, 0), (each(0, 1), 0, 0), (0, each(0, 1), 0), (0, 0, each(0, 1))]
-  clusters = places.flat_map(((building, row, rack)) => {
-    server = Server { health: :healthy, building, row, rack, feed: 0, version: 0 }
-    [
-      Cluster { server, sick: 0, healthy: 9, silent: 0 },
-      Cluster { server: Server { ..server, feed: 1 }, sick: 9, healthy: 0, silent: 0 },
-    ]
-  })
-
-  expect_true_zooms(clusters, [])
 }
 
 // This screen is large enough that only a tile's heading may have to leave out a count.

@@ -2,9 +2,11 @@
 import extra/term_ui as ui
 import extra/tui { Frame }
 import ./app { App }
+import ./demo
 import ./fleet { Fleet }
 import ./inquiry_view
 import ./page { Page }
+import ./samples { parsed }
 import ./screens { Screen }
 import ./shade { Ink }
 import ./view
@@ -61,3 +63,8 @@ pub fn Viewer.after(self, keys: Str) -> Screen {
 pub fn Viewer.page(self, size: (Int, Int)) -> Page {
   @state.page(size.0 - inquiry_view.width, size.1 - 4)  // Four rows have only text.
 }
+
+// The demo, with 12,000 machines.
+pub fn small_demo(size: (Int, Int) = (100, 30)) -> Viewer { Viewer(parsed(demo.snapshot(3)), size) }
+
+pub fn full_demo(size: (Int, Int)) -> Viewer { Viewer(parsed(demo.snapshot()), size) }
