@@ -1,4 +1,5 @@
 // Small fleets for the other modules' tests.
+import csv
 import ./fleet { Fleet, Machine }
 import ./health { Health, Tally }
 import ./snapshot
@@ -63,6 +64,19 @@ pub fn fleet_of_batches(batches: [Batch], attributes: Str = "x,y,z") -> Fleet {
   }
 
   parsed(text)
+}
+
+// Every name in it, including the last column's, has `filler` in front. Each machine has its own
+// value in that column, so that there are several pages.
+pub fn fleet_with_names(filler: Str, servers: [Server]) -> Fleet {
+  var writer = csv.Writer.for_programs(',')
+  writer.write_row(["machine", "health", "building", "row", "rack", "{filler}serial"])
+  for at, server in servers {
+    names = [at, server.building, server.row, server.rack].map(number => "{filler}{number}")
+    writer.write_row([names[0], server.health.name, names[1], names[2], names[3], names[0]])
+  }
+
+  parsed(writer.take_text())
 }
 
 // Counts without the program's help, to check its counts by.

@@ -1,7 +1,9 @@
 // Reads the screen, for the other modules' tests.
 import extra/tui { Frame, Run }
+import ./fleet { Machine }
 import ./inquiry_view
 import ./looks
+import ./samples { plain_tally }
 
 pub data Screen { columns: Size, lines: List<Text> }
 
@@ -30,6 +32,13 @@ pub fn Screen.without_panel(self) -> List<Text> {
 
 pub fn Screen.wall(self) -> List<Text> { copy @without_panel()[1..@lines.size - 3] }
 
+// Returns the words on the wall that have a digit. Those are the headings, if the tiles are too
+// short for counts.
+pub fn Screen.headings(self) -> List<Text> {
+  words = @wall().flat_map(line => line.words().map(word => copy word))
+  words.filter(word => word.bytes.any(byte => byte.is_digit()))
+}
+
 pub fn Screen.panel(self) -> List<Text> {
   @lines[1..@lines.size - 3].map(line => cut_out(line, @columns - inquiry_view.width, @columns))
 }
@@ -49,4 +58,17 @@ pub fn cells(frame: Frame) -> List<List<Run>> {
 
 pub fn count_diamonds(screen: Str) -> Size {
   screen.char_list().count(char => looks.is_diamond("{char}"))
+}
+
+pub fn diamond_for(machine: Machine) -> Str {
+  match machine.health {
+    :sick => "◆"
+    :silent => "◈"
+    :healthy => "◇"
+  }
+}
+
+pub fn three_counts(machines: [Machine]) -> Text {
+  counted = plain_tally(machines)
+  "{counted.sick} sick  {counted.healthy} healthy  {counted.silent} silent"
 }

@@ -1,16 +1,15 @@
-import csv
 import io
 import system { FakeDisk }
 import ./fleet { Fleet, Machine }
 import ./keyboard { Step, down, end, escape, home, page_down, right, up }
-import ./page { Tile }
-import ./partition { Span }
 import ./plain_outline { Node, Number, PlainOutline, label_of, meets }
 import ./plain_wall { address }
 import ./ranking
-import ./samples { Cluster, Server, crowd_of, fleet_of, fleet_of_clusters, parsed, plain_tally }
-import ./screens { Screen, cut_out }
-import ./viewer { Viewer, full_demo, small_demo }
+import ./samples {
+  Cluster, Server, crowd_of, fleet_of, fleet_of_clusters, fleet_with_names, parsed, plain_tally,
+}
+import ./screens { Screen, cut_out, diamond_for, three_counts }
+import ./viewer { Rows, Viewer, small_demo }
 
 with Fs, Disk, FileInfo, FileControl = FakeDisk.new()
 
@@ -19,40 +18,6 @@ test "the wall opens on the buildings, with the three counts and a sick machine 
   expect screen.title().starts_with("12,000 machines  163 sick  11,508 healthy  329 silent")
   expect screen.contains("◆ m003040 sick in east/r01/k01")
   for name in ["east", "north", "south", "west"] { expect screen.contains(name) }
-}
-
-test "the arrows move between tiles, and stop at the edges" {
-  viewer = small_demo()
-  expect viewer.after(right).path() == "north" and viewer.after(down).path() == "south"
-  expect viewer.after("ljjl").path() == "west" and viewer.after("l{up}").path() == "north"
-  expect viewer.after("lj{down}h").path() == "south" and viewer.after("jlk{home}h").path() == "east"
-}
-
-test "going right from a row's last rack leads into the next row" {
-  viewer = small_demo()
-  expect viewer.after("++{end}").path() == "east › r01 › k25"
-  expect viewer.after("++{end}l").path() == "east › r02 › k01"
-}
-
-test "tiles that don't fit are on further pages" {
-  viewer = small_demo((80, 10))
-  expect viewer.after("+++").contains("page 3 of 3")
-  expect viewer.after("+++{home}").contains("page 1 of 3")
-  expect viewer.after("+++{home}{page_down}").path().ends_with("m003019")
-}
-
-test "n visits each sick machine in turn, and N goes back" {
-  viewer = small_demo()
-  var state = copy viewer.state, visited = Set<Size>()
-  first = state.selected
-  for _ in 0..163 {
-    expect state.machine().health == :sick
-    visited.add(state.selected)
-    state.select_next_sick(:forward)
-  }
-
-  expect visited.size == 163 and state.selected == first
-  expect viewer.after("N").path() == "west" and viewer.after("Nn") == viewer.after("")
 }
 
 test "a dialog takes the keys until it's closed" {
@@ -72,11 +37,6 @@ test "the next ranking is shown from its top, though the last one was scrolled" 
   expect small_demo((80, 12)).after("1]]]]]1").contains(" 1 rack=east/r02/k04")
 }
 
-test "on 80 columns, a long path keeps its counts" {
-  screen = small_demo((80, 24)).after("1{home}++++")
-  expect screen.path_line().ends_with("  1 sick  0 healthy  0 silent")
-}
-
 test "a path that's too long loses its outer names first" {
   names: List<Text> = ["north", "r01", "k02", "web17"]
   expect [25, 24, 20, 14, 8].map(room => short_path(names, room)) == [
@@ -86,69 +46,6 @@ test "a path that's too long loses its outer names first" {
     "… › web17",
     "… › web…",
   ]
-}
-
-test "on 80 columns, the title has the whole page number" {
-  set_time_limit(120s)
-  expect full_demo((80, 24)).after("1gjj\r{end}").title().contains("page 126 of 126")
-}
-
-// Returns the screen at 120x30, zoomed to one rack's machines.
-fn rack_of(names: [Text]) -> Screen {
-  rows = names.map(name => "{name},healthy,b,r,k\n").join("")
-  Viewer(parsed("machine,health,building,row,rack\n{rows}"), (120, 30)).after("+")
-}
-
-// Returns the words on the wall that have a digit. Those are the headings, if the tiles are too
-// short for counts.
-fn headings_in(screen: Screen) -> List<Text> {
-  words = screen.wall().flat_map(line => line.words().map(word => copy word))
-  words.filter(word => word.bytes.any(byte => byte.is_digit()))
-}
-
-test "the demo's pages show every rack once, whichever tile of each is selected" {
-  set_time_limit(120s)
-  (size, per_page) = each(((120, 40), 108), ((200, 60), 336))
-  var viewer = full_demo(size)
-  _ = viewer.press("gjj\r{home}")
-
-  var seen = List<Text>(), on_page = List<Text>(), tiles = List<Tile>()
-  for rack in 0..2500 {
-    shown = viewer.page(size)
-    if rack % per_page == 0 { tiles = shown.tiles }
-    expect shown.tiles == tiles
-
-    // Drawing is slow, so the screen is only read with the first, a middle or the last tile
-    // selected.
-    if [0, per_page / 2, tiles.size - 1].has(rack % per_page) {
-      screen = Screen.of(viewer.frame())
-      if rack % per_page == 0 {
-        on_page = headings_in(screen)
-        seen += on_page
-      }
-
-      expect headings_in(screen) == on_page
-      expect screen.title().contains("page {rack / per_page + 1} of {2500.ceil_div(per_page)},")
-    }
-
-    viewer.state.move(:right, shown)
-  }
-
-  whole = viewer.state.snapshot.value
-  racks = whole.machines.map(machine => machine.features[fleet.rack])
-  expect seen.sorted() == Set.of(racks).map(rack => whole.full_name(rack)).sorted()
-}
-
-test "machines with long names are told apart on their tiles" {
-  numbers = List.filled_by(40, at => at.zero_pad(4))
-  screen = rack_of(numbers.map(number => "prod-search-frontend-euw1-{number}.example.net"))
-  expect headings_in(screen) == numbers.map(number => "…{number}…")
-  expect screen.machine_line().starts_with("◇ prod-search-frontend-euw1-0000.example.net healthy")
-}
-
-test "names that fit their tiles stay whole" {
-  names = List.filled_by(40, at => "web{at + 1}")
-  expect headings_in(rack_of(names)) == names
 }
 
 test "a line break in a suspect is shown as ?, before and after it's chosen" {
@@ -175,71 +72,14 @@ test "q works on a terminal that's too small to show anything" {
   expect viewer.session.has_quit()
 }
 
-fn diamond_for(machine: Machine) -> Str {
-  match machine.health {
-    :sick => "◆"
-    :silent => "◈"
-    :healthy => "◇"
-  }
-}
-
-type Columns = Int where 20 <= it <= 90
-type Rows = Int where 5 <= it <= 30
-
-test "whatever is pressed or resized, the selection is in view and the counts add up" (
-  first: Server,
-  others: List<Server>,
-  steps: List<(Step, Columns, Rows)>,
-) {
-  set_time_limit(120s)
-  var viewer = Viewer(fleet_of(crowd_of([first] + others.first_items(20))))
-  for (step, columns, rows) in steps.first_items(30) {
-    (before, asked) = (viewer.state.selected, viewer.state.inquiry)
-    viewer.session.advance(flight.frame_time)
-    viewer.session.resize((columns, rows))
-    screen = viewer.send(step.keys)
-    state = viewer.state
-    if step.keeps_selection { expect state.selected == before }
-
-    // One diamond is beside the machine's name, and the other is on the wall.
-    expect screen.contains("{diamond_for(state.machine())} {state.machine().name} ")
-    expect screens.count_diamonds(screen.text()) == if state.level == :details { 1 } else { 2 }
-
-    // A new block has the machines that its suspect was ranked on.
-    if step.keys.to_int() is some(digit) and asked.suspects.get(digit - 1) is some(chosen) {
-      expect state.inquiry.owned[asked.outline.ranked else asked.outline.blocks.size]
-        == chosen.matching
-    }
-
-    // Each block has the machines that the panel counts for it, and the rest are the leftovers.
-    var rest = fleet.tally(state.snapshot.machines)
-    for number, own in state.inquiry.owned.filter(counted => counted.total() > 0) {
-      expect state.wall.tally(state.wall.groups(:section).span(number)) == own
-      rest = rest.without(own)
-    }
-
-    expect rest == state.inquiry.leftovers
-    expect state.inquiry.suspects.all(each => each.among == state.inquiry.ranked_tally())
-  }
-}
-
 // This screen is large enough that only a tile's heading may have to leave out a count.
 const wall_columns = 120
 const large_screen = (wall_columns + inquiry_view.width, 70)
 
-fn three_counts(machines: [Machine]) -> Text {
-  counted = plain_tally(machines)
-  "{counted.sick} sick  {counted.healthy} healthy  {counted.silent} silent"
-}
-
-fn machines_in(state: App, span: Span) -> List<Machine> {
-  state.wall.order[span.start..span.end].map(id => state.snapshot.machines[id])
-}
-
 fn expect_true_headings(viewer: Viewer, lines: [Text]) {
   for tile in viewer.page(large_screen).tiles {
     if tile.rect.height < 6 { continue }
-    counted = plain_tally(machines_in(viewer.state, tile.span))
+    counted = plain_tally(viewer.machines_in(tile.span))
     var parts = [(counted.sick, "sick"), (counted.silent, "silent"), (counted.healthy, "healthy")]
       .filter(((count, _)) => count > 0)
       .map(((count, word)) => "{count} {word}")
@@ -265,14 +105,15 @@ fn panel_row(machines: [Machine]) -> Text {
 }
 
 // Each block that isn't released has one tile, with just its own machines, before the leftovers.
-fn expect_true_blocks(state: App, plain: PlainOutline) {
+fn expect_true_blocks(viewer: Viewer, plain: PlainOutline) {
+  state = viewer.state
   whole = state.snapshot.value
   tiles = plain.tiles(whole)
   expect state.wall.sections.count(section => section is :block(_)) == tiles.size
   for group, (number, name) in tiles {
     span = state.wall.groups(:section).span(group)
     expect state.wall.name_at(whole, :section, span.start) == name
-    expect machines_in(state, span) == plain.own_machines(number, whole)
+    expect viewer.machines_in(span) == plain.own_machines(number, whole)
   }
 }
 
@@ -354,7 +195,7 @@ fn expect_true_counts(whole: Fleet, presses: [Str]) {
     expect screen.title()
       .starts_with("{all.size.with_noun("machine", "machines")}  {three_counts(all)}  by")
 
-    tile = machines_in(state, state.wall.span_at(state.level, state.position()))
+    tile = viewer.tile_machines()
     expect screen.path_line().ends_with("  {three_counts(tile)}")
 
     health = match state.machine().health {
@@ -371,7 +212,7 @@ fn expect_true_counts(whole: Fleet, presses: [Str]) {
       expect_true_headings(viewer, screen.lines)
     }
 
-    expect_true_blocks(state, plain)
+    expect_true_blocks(viewer, plain)
     expect_true_panel(whole, plain, screen)
   }
 }
@@ -524,47 +365,6 @@ test "when the ranking changes, the screen is as if nothing had been scrolled" (
       var fresh = Viewer.undrawn(viewer.state, (80, rows))
       expect screen == Screen.of(fresh.frame())
     }
-  }
-}
-
-type Wide = Int where 80 <= it <= 100
-type NameLength = Int where 0 <= it <= 90
-
-// Every name in it, including the last column's, has `filler` in front. Each machine has its own
-// value in that column, so that there are several pages.
-fn fleet_with_names(filler: Str, servers: [Server]) -> Fleet {
-  var writer = csv.Writer.for_programs(',')
-  writer.write_row(["machine", "health", "building", "row", "rack", "{filler}serial"])
-  for at, server in servers {
-    names = [at, server.building, server.row, server.rack].map(number => "{filler}{number}")
-    writer.write_row([names[0], server.health.name, names[1], names[2], names[3], names[0]])
-  }
-
-  parsed(writer.take_text())
-}
-
-test "whatever the names are, 80 columns have room for the counts, the page and the health" (
-  first: Server,
-  others: List<Server>,
-  filler: (Text, NameLength),
-  steps: List<Step>,
-  size: (Wide, Rows),
-) {
-  set_time_limit(120s)
-  servers = crowd_of([first] + others.first_items(10))
-  var viewer = Viewer(fleet_with_names(filler.0 + "x".repeat(filler.1), servers), size)
-  for pressed in steps.first_items(8).map(step => step.keys) + ["", "g{end}\r", "+++++"] {
-    screen = viewer.send(pressed)
-    state = viewer.state
-    expect screen.title().contains(three_counts(state.snapshot.machines))
-    page = viewer.page(size)
-    if page.page_count() > 1 {
-      expect screen.title().contains("page {page.number()} of {page.page_count()}")
-    }
-
-    tile = machines_in(state, state.wall.span_at(state.level, state.position()))
-    expect screen.path_line().ends_with("  {three_counts(tile)}")
-    expect screen.machine_line().contains(" {state.machine().health.name}")
   }
 }
 

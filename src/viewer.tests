@@ -3,13 +3,17 @@ import extra/term_ui as ui
 import extra/tui { Frame }
 import ./app { App }
 import ./demo
-import ./fleet { Fleet }
+import ./fleet { Fleet, Machine }
 import ./inquiry_view
 import ./page { Page }
+import ./partition { Span }
 import ./samples { parsed }
 import ./screens { Screen }
 import ./shade { Ink }
 import ./view
+
+// The height of a screen that has room for some of the wall.
+pub type Rows = Int where 5 <= it <= 30
 
 pub data Viewer { state: App, session: ui.Session }
 
@@ -62,6 +66,15 @@ pub fn Viewer.after(self, keys: Str) -> Screen {
 // Returns the page for a screen of this size, which has to have room for the whole panel.
 pub fn Viewer.page(self, size: (Int, Int)) -> Page {
   @state.page(size.0 - inquiry_view.width, size.1 - 4)  // Four rows have only text.
+}
+
+pub fn Viewer.machines_in(self, span: Span) -> List<Machine> {
+  @state.wall.order[span.start..span.end].map(id => @state.snapshot.machines[id])
+}
+
+// Returns the selected tile's machines.
+pub fn Viewer.tile_machines(self) -> List<Machine> {
+  @machines_in(@state.wall.span_at(@state.level, @state.position()))
 }
 
 // The demo, with 12,000 machines.
