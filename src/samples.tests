@@ -39,6 +39,12 @@ pub type Several = Int where 0 <= it <= 25
 // for a ranking, and three counts that differ.
 pub data Cluster { server: Server, sick: Several, healthy: Several, silent: Several }
 
+// `place` is its building and its version, and `counts` are its sick, healthy and silent machines.
+pub fn cluster(place: Few, feed: Few, counts: (Int, Int, Int)) -> Cluster {
+  server = Server { health: :silent, building: place, row: 0, rack: 0, feed, version: place }
+  Cluster { server, sick: counts.0, healthy: counts.1, silent: counts.2 }
+}
+
 pub fn fleet_of_clusters(clusters: [Cluster]) -> Fleet {
   fleet_of(clusters.flat_map(cluster => {
     [cluster.server]
@@ -77,6 +83,21 @@ pub fn fleet_with_names(filler: Str, servers: [Server]) -> Fleet {
   }
 
   parsed(writer.take_text())
+}
+
+// Each of five attributes makes sickness likelier, so there's more to find inside most blocks.
+pub fn layered_faults() -> Fleet {
+  var text = "machine,health,building,row,rack,a,b,c,d,e\n"
+  for mix in 0..32 {
+    bits = mix.to_radix(2, 5).char_list().map(bit => "{bit}")
+    sick = [0, 0, 1, 6, 18, 28][bits.count(bit => bit == "1")]
+    for at in 0..30 {
+      word = if at < sick { "sick" } else if at < 29 { "healthy" } else { "silent" }
+      text.add("m{mix}-{at},{word},b{at % 2},r,k,{bits.join(",")}\n")
+    }
+  }
+
+  parsed(text)
 }
 
 // Counts without the program's help, to check its counts by.

@@ -2,9 +2,12 @@
 import file_details
 import io
 import system { FakeDisk }
-import ./keyboard { end, escape, right }
+import ./app { App }
+import ./fleet { Fleet, Machine }
+import ./keyboard { Step, end, escape, home, right }
 import ./keys
-import ./samples { parsed }
+import ./plain_wall { address }
+import ./samples { Cluster, fleet_of_clusters, layered_faults, parsed }
 import ./viewer { Viewer }
 
 with Fs, Disk, FileInfo, FileControl = FakeDisk.new()
@@ -150,4 +153,47 @@ test "a name is saved whole, with ? for a line break" {
     Viewer(parsed("machine,health,building,row,rack\n{long},sick,b,r,k\n\"b\nc\",sick,b,r,k"))
   expect viewer.press("w").bottom_line() == "Wrote 2 sick machines to sick-1.txt"
   expect folder() == [("sick-1.txt", "{long}\nb?c\n")]
+}
+
+// Returns the sick machines that share the selected one's address, down to the level that's shown.
+fn plain_sick_in_tile(state: App) -> List<Machine> {
+  tile = copy address(state, state.machine()).first_items(Int(state.level) + 1)
+  state.snapshot.machines.filter(machine => {
+    machine.health == :sick and address(state, machine).starts_with(tile)
+  })
+}
+
+// Presses w after each of these keys, and then at each zoom further in.
+fn expect_true_saves(whole: Fleet, presses: [Str]) {
+  var viewer = Viewer(whole)
+  for pressed in presses + ["", "+", "+", "+", "+"] {
+    screen = viewer.press("{pressed}z")  // The z has no job, and ends the last message.
+    (history, sick) = (viewer.state.history, plain_sick_in_tile(viewer.state))
+    after = viewer.send("w")
+    expect after.lines[..23] == screen.lines[..23] and viewer.state.history == history
+    expect after.path_line().contains("  {sick.size} sick  ")
+    if sick.is_empty() {
+      expect after.bottom_line() == "No sick machine in this tile"
+    } else {
+      expect after.bottom_line().starts_with("Wrote {sick.size} sick machine")
+      expect io.read_text("sick-1.txt") == sick.map(machine => "{machine.name}\n").join("")
+      io.remove("sick-1.txt")
+    }
+
+    expect io.list_names(".").is_empty()
+  }
+}
+
+test "w saves the sick machines that are counted below the wall, whatever is pressed" (
+  first: Cluster,
+  others: List<Cluster>,
+  steps: List<Step>,
+) {
+  set_time_limit(120s)
+  whole = fleet_of_clusters([first] + others.first_items(7))
+  expect_true_saves(whole, steps.first_items(8).map(step => step.keys))
+}
+
+test "w saves just a block's own machines, through inner choices and releases" {
+  expect_true_saves(layered_faults(), ["1", home, "i", "1", home, "l", "x", home, "l", "u"])
 }

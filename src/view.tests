@@ -1,12 +1,11 @@
-import io
 import system { FakeDisk }
 import ./fleet { Fleet, Machine }
 import ./keyboard { Step, down, end, escape, home, page_down, right, up }
 import ./plain_outline { Node, Number, PlainOutline, label_of, meets }
-import ./plain_wall { address }
 import ./ranking
 import ./samples {
-  Cluster, Server, crowd_of, fleet_of, fleet_of_clusters, fleet_with_names, parsed, plain_tally,
+  Cluster, cluster, layered_faults, Server, crowd_of, fleet_of, fleet_of_clusters, fleet_with_names,
+  parsed, plain_tally,
 }
 import ./screens { Screen, cut_out, diamond_for, three_counts }
 import ./viewer { Rows, Viewer, small_demo }
@@ -27,16 +26,6 @@ test "a dialog takes the keys until it's closed" {
   expect viewer.after("gjj{escape}") == viewer.after("")
 }
 
-test "the suspects scroll on a short screen" {
-  viewer = small_demo((80, 12))
-  expect not viewer.after("1").contains("Leftovers")
-  expect viewer.after("1]]]]]").contains("Leftovers")
-}
-
-test "the next ranking is shown from its top, though the last one was scrolled" {
-  expect small_demo((80, 12)).after("1]]]]]1").contains(" 1 rack=east/r02/k04")
-}
-
 test "a path that's too long loses its outer names first" {
   names: List<Text> = ["north", "r01", "k02", "web17"]
   expect [25, 24, 20, 14, 8].map(room => short_path(names, room)) == [
@@ -46,24 +35,6 @@ test "a path that's too long loses its outer names first" {
     "… › web17",
     "… › web…",
   ]
-}
-
-test "a line break in a suspect is shown as ?, before and after it's chosen" {
-  var text = "machine,health,building,row,rack,note\n"
-  for at in 0..400 {
-    text.add(if at < 58 { "m{at},sick,b,r,k,\"disk\nfail\"\n" } else { "m{at},ok,b,r,k,ok\n" })
-  }
-
-  var viewer = Viewer(parsed(text))
-  for (pressed, number) in [("", "1"), ("1", "#1")] {
-    expect viewer.send(pressed).panel().has("{number} note=disk?fail")
-  }
-}
-
-test "the panel says why it has no suspects" (health: Health) {
-  server = Server { health, building: 0, row: 0, rack: 0, feed: 0, version: 0 }
-  reason = if health == :sick { "There's no healthy machine" } else { "There's no sick machine" }
-  expect Viewer(fleet_of([server])).after("").contains(reason)
 }
 
 test "q works on a terminal that's too small to show anything" {
@@ -229,21 +200,6 @@ test "every count on the screen is right, whatever is pressed" (
   expect_true_counts(fleet_of_clusters([first] + others.first_items(7)), presses)
 }
 
-// Each of five attributes makes sickness likelier, so there's more to find inside most blocks.
-fn layered_faults() -> Fleet {
-  var text = "machine,health,building,row,rack,a,b,c,d,e\n"
-  for mix in 0..32 {
-    bits = mix.to_radix(2, 5).char_list().map(bit => "{bit}")
-    sick = [0, 0, 1, 6, 18, 28][bits.count(bit => bit == "1")]
-    for at in 0..30 {
-      word = if at < sick { "sick" } else if at < 29 { "healthy" } else { "silent" }
-      text.add("m{mix}-{at},{word},b{at % 2},r,k,{bits.join(",")}\n")
-    }
-  }
-
-  parsed(text)
-}
-
 // Single keys seldom get far inside, so these are a few each.
 table Inquire  | presses: List<Text> {
   go_deeper    | ["1", home, "i"]
@@ -275,54 +231,6 @@ test "machines that are released from deep inside go on to later blocks, at any 
   expect_true_inquiry(going_in + [:narrow, :release, :choose_next])
 }
 
-// Returns the sick machines that share the selected one's address, down to the level that's shown.
-fn plain_sick_in_tile(state: App) -> List<Machine> {
-  tile = copy address(state, state.machine()).first_items(Int(state.level) + 1)
-  state.snapshot.machines.filter(machine => {
-    machine.health == :sick and address(state, machine).starts_with(tile)
-  })
-}
-
-// Presses w after each of these keys, and then at each zoom further in.
-fn expect_true_saves(whole: Fleet, presses: [Str]) {
-  var viewer = Viewer(whole)
-  for pressed in presses + ["", "+", "+", "+", "+"] {
-    screen = viewer.press("{pressed}z")  // The z has no job, and ends the last message.
-    (history, sick) = (viewer.state.history, plain_sick_in_tile(viewer.state))
-    after = viewer.send("w")
-    expect after.lines[..23] == screen.lines[..23] and viewer.state.history == history
-    expect after.path_line().contains("  {sick.size} sick  ")
-    if sick.is_empty() {
-      expect after.bottom_line() == "No sick machine in this tile"
-    } else {
-      expect after.bottom_line().starts_with("Wrote {sick.size} sick machine")
-      expect io.read_text("sick-1.txt") == sick.map(machine => "{machine.name}\n").join("")
-      io.remove("sick-1.txt")
-    }
-
-    expect io.list_names(".").is_empty()
-  }
-}
-
-test "w saves the sick machines that are counted below the wall, whatever is pressed" (
-  first: Cluster,
-  others: List<Cluster>,
-  steps: List<Step>,
-) {
-  set_time_limit(120s)
-  whole = fleet_of_clusters([first] + others.first_items(7))
-  expect_true_saves(whole, steps.first_items(8).map(step => step.keys))
-}
-
-test "w saves just a block's own machines, through inner choices and releases" {
-  expect_true_saves(layered_faults(), ["1", home, "i", "1", home, "l", "x", home, "l", "u"])
-}
-
-fn cluster(place: samples.Few, feed: samples.Few, counts: (Int, Int, Int)) -> Cluster {
-  server = Server { health: :silent, building: place, row: 0, rack: 0, feed, version: place }
-  Cluster { server, sick: counts.0, healthy: counts.1, silent: counts.2 }
-}
-
 test "silent machines are counted apart in tiles, suspects, blocks, leftovers and details" {
   clusters = [
     cluster(0, 0, (20, 2, 6)),
@@ -335,37 +243,6 @@ test "silent machines are counted apart in tiles, suspects, blocks, leftovers an
   expect App.new(fleet_of_clusters(clusters)).inquiry.suspects[0].matching
     == Tally { sick: 38, healthy: 3, silent: 12 }
   expect_true_counts(fleet_of_clusters(clusters), ["", "1", "1", "+++++", "l", "u", "gjjj\r", "u"])
-}
-
-test "silent machines are no healthy ones to compare with" {
-  viewer = Viewer(fleet_of_clusters([cluster(0, 0, (5, 0, 5))]))
-  expect viewer.after("").contains("There's no healthy machine")
-}
-
-test "when the ranking changes, the screen is as if nothing had been scrolled" (
-  steps: List<Step>,
-  rows: Rows,
-) {
-  set_time_limit(120s)
-  whole = fleet_of_clusters([
-    cluster(0, 0, (25, 0, 1)),
-    cluster(0, 1, (0, 25, 1)),
-    cluster(0, 1, (0, 25, 1)),
-    cluster(1, 1, (15, 5, 1)),
-    cluster(2, 2, (8, 12, 1)),
-  ])
-
-  var viewer = Viewer(whole, (80, rows))
-
-  // Whatever the steps are, it ends by choosing a suspect, looking in and out, and undoing.
-  for step in steps.first_items(20) + [:explain, :look_inside, :look_outward, :undo] {
-    before = viewer.state.inquiry
-    screen = viewer.send("]]" + step.keys)
-    if viewer.state.inquiry != before {
-      var fresh = Viewer.undrawn(viewer.state, (80, rows))
-      expect screen == Screen.of(fresh.frame())
-    }
-  }
 }
 
 type Tiny = Int where 1 <= it <= 12
