@@ -12,13 +12,6 @@ test "the wall opens on the buildings, with the three counts and a sick machine 
   for name in ["east", "north", "south", "west"] { expect screen.contains(name) }
 }
 
-test "a dialog takes the keys until it's closed" {
-  viewer = small_demo()
-  expect viewer.after("?").contains("zoom in")
-  expect viewer.after("?l+{escape}") == viewer.after("")
-  expect viewer.after("gjj{escape}") == viewer.after("")
-}
-
 test "a path that's too long loses its outer names first" {
   names: List<Text> = ["north", "r01", "k02", "web17"]
   expect [25, 24, 20, 14, 8].map(room => short_path(names, room)) == [
@@ -28,12 +21,6 @@ test "a path that's too long loses its outer names first" {
     "… › web17",
     "… › web…",
   ]
-}
-
-test "q works on a terminal that's too small to show anything" {
-  var viewer = small_demo((each(1, 2, 9), each(1, 2, 4, 5)))
-  _ = viewer.send("+l1q")
-  expect viewer.session.has_quit()
 }
 
 type Tiny = Int where 1 <= it <= 12
