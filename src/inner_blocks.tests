@@ -28,20 +28,7 @@ fn screen_after(keys: Str, size: (Int, Int) = roomy) -> Screen {
   Viewer(three_way_fault(), size).after(keys)
 }
 
-// Returns the panel's rows, with each entry's counts after its name, as sick/healthy/silent.
-fn panel_after(keys: Str) -> List<Text> {
-  var rows = List<Text>()
-  for row in screen_after(keys).panel() {
-    match row.words().list() {
-      [] | ["rate", ..] => {}
-      [rate, sick, healthy, silent] if rate.ends_with("%") =>
-        rows[rows.size - 1].add(" {sick}/{healthy}/{silent}")
-      else => rows.push(row)
-    }
-  }
-
-  rows
-}
+fn panel_after(keys: Str) -> List<Text> { screen_after(keys).entries() }
 
 fn wall_after(keys: Str) -> List<Text> { screen_after(keys).without_panel() }
 
@@ -109,6 +96,14 @@ test "choosing inside a block makes an inner block, and the rest of the block is
   ]
 
   expect selection_after("11i1") == ("m0", "#1.1 version=v2 230/100/3")
+}
+
+test "the reason for having no suspects is about the ranked block, and not the leftovers" {
+  panel = panel_after("11i1i1")
+  expect panel[0] == "Suspects in #1.1"
+  expect panel[1..4].join(" ")
+    == "Nothing separates the sick from the healthy better than luck would."
+  expect panel.has("Rest of #1.1 200/100/3") and panel.has("Leftovers 0/6,000/0")
 }
 
 test "an inner choice or a release zooms out and goes back to buildings" {

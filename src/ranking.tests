@@ -3,6 +3,7 @@ import ./demo
 import ./health { Health }
 import ./samples { Batch, Server, crowd_of, fleet_of, fleet_of_batches, plain_tally }
 import ./snapshot as reader
+import ./viewer { Viewer }
 
 fn ranked(snapshot: Fleet) -> List<Text> {
   rank(snapshot, snapshot.machines).map(each => each.condition.describe(snapshot))
@@ -30,6 +31,14 @@ test "what most machines have is ranked if the others really are spared" {
     Batch { values: "new,-,-", sick: 90, healthy: 810 },
     Batch { values: "old,-,-", healthy: 100 },
   ]) == ["x=new"]
+}
+
+test "a value that spares its machines isn't a suspect" {
+  unpatched = numbered("v", 19).map(name => Batch { values: name, sick: 50, healthy: 450 })
+  snapshot = fleet_of_batches(unpatched + [Batch { values: "patched", healthy: 500 }], "version")
+  expect ranked(snapshot) == []
+  expect Viewer(snapshot).after("").entries().join(" ")
+    == "Suspects Nothing separates the sick from the healthy better than luck would."
 }
 
 test "silent machines neither accuse a value nor clear it" {
@@ -140,6 +149,22 @@ test "two attributes of the same machines are both listed" {
     Batch { values: "a,p,-", sick: 30, healthy: 3 },
     Batch { values: "b,q,-", healthy: 300 },
   ]) == ["x=a", "y=p"]
+}
+
+test "a tie below the best shows only its first column, until it's the best itself" {
+  set_time_limit(120s)
+  batches = [
+    Batch { values: "new,f1,s1", sick: 2000, healthy: 2000 },
+    Batch { values: "old,f7,s7", sick: 400, healthy: 100 },
+    Batch { values: "old,f1,s1", healthy: 50_000 },
+  ]
+
+  snapshot = fleet_of_batches(batches, "version,feed,switch")
+  expect ranked(snapshot) == ["version=new", "feed=f7"]
+  expect ["version=new", "feed=f7"].map(name => plain_g(snapshot, name).to_fixed(1))
+    == ["9469.2", "2073.1"]
+  expect Viewer(snapshot).after("1").entries()[..4]
+    == ["Suspects", "1 feed=f7 400/100/0", "2 switch=s7 400/100/0", "Explained"]
 }
 
 test "a suspect that overlaps the best is listed just when its G is at most 10 below the best's" {

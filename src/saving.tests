@@ -155,6 +155,13 @@ test "a name is saved whole, with ? for a line break" {
   expect folder() == [("sick-1.txt", "{long}\nb?c\n")]
 }
 
+test "two names that the ? makes alike both have their line" {
+  var viewer =
+    Viewer(parsed("machine,health,building,row,rack\nb?c,sick,b,r,k\n\"b\nc\",sick,b,r,k"))
+  expect viewer.press("w").bottom_line() == "Wrote 2 sick machines to sick-1.txt"
+  expect folder() == [("sick-1.txt", "b?c\nb?c\n")]
+}
+
 // Returns the sick machines that share the selected one's address, down to the level that's shown.
 fn plain_sick_in_tile(state: App) -> List<Machine> {
   tile = copy address(state, state.machine()).first_items(Int(state.level) + 1)

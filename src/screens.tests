@@ -43,6 +43,21 @@ pub fn Screen.panel(self) -> List<Text> {
   @lines[1..@lines.size - 3].map(line => cut_out(line, @columns - inquiry_view.width, @columns))
 }
 
+// Returns the panel's rows, with each entry's counts after its name, as sick/healthy/silent.
+pub fn Screen.entries(self) -> List<Text> {
+  var rows = List<Text>()
+  for row in @panel() {
+    match row.words().list() {
+      [] | ["rate", ..] => {}
+      [rate, sick, healthy, silent] if rate.ends_with("%") =>
+        rows[rows.size - 1].add(" {sick}/{healthy}/{silent}")
+      else => rows.push(row)
+    }
+  }
+
+  rows
+}
+
 pub fn cut_out(line: Str, from: Size, to: Size) -> Text {
   line.pad_end(to).char_list()[from..to].map(char => "{char}").join("").trim()
 }

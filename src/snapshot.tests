@@ -1,4 +1,5 @@
 import ./health { Tally }
+import ./viewer { Viewer }
 
 const header = "machine,health,building,row,rack"
 
@@ -23,6 +24,11 @@ test "a machine with no health didn't report, and is neither healthy nor sick" {
   var text: Text = header
   for at, word in words { text.add("\nm{at},{word},b,r,k") }
   expect fleet.tally(parse(text).machines) == Tally { healthy: 2, sick: 2, silent: 3 }
+}
+
+test "a snapshot that's cut short in its last cell opens, with that machine silent" {
+  viewer = Viewer(parse("machine,building,row,rack,health\na,b,r,k,sick\nc,b,r,k,"))
+  expect viewer.after("").title().starts_with("2 machines  1 sick  0 healthy  1 silent")
 }
 
 test "machines are put in order of location, with numbers by their value" {
