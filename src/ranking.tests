@@ -1,8 +1,11 @@
 import random
 import ./demo
+import ./evidence
+import ./fleet { FeatureId }
 import ./health { Health }
 import ./samples { Batch, Server, crowd_of, fleet_of, fleet_of_batches, plain_tally }
 import ./snapshot as reader
+import ./suspect { Condition }
 import ./viewer { Viewer }
 
 fn ranked(snapshot: Fleet) -> List<Text> {

@@ -1,6 +1,7 @@
 // Times the ranking of 100,000 machines with more causes than the list has room for. Each is on
 // most of the fleet, so they and their pairs could go on replacing each other for many rounds.
 import random
+import /src/lineup
 import /src/ranking
 import /src/snapshot
 
@@ -27,7 +28,7 @@ fn time_to_rank(causes: Size) -> Duration {
     start = Clock.monotonic()
     suspects = ranking.rank(fleet, fleet.machines)
     quickest = min(quickest, Clock.monotonic() - start)
-    if suspects.size != min(causes, ranking.max_suspects) { panic("it listed {suspects.size}") }
+    if suspects.size != min(causes, lineup.max_suspects) { panic("it listed {suspects.size}") }
   }
 
   quickest
