@@ -100,6 +100,9 @@ pub fn layered_faults() -> Fleet {
   parsed(text)
 }
 
+// Returns values such as v0, v1 and v2.
+pub fn numbered(name: Str, count: Size) -> List<Text> { List.filled_by(count, at => "{name}{at}") }
+
 // Counts without the program's help, to check its counts by.
 pub fn plain_tally(machines: [Machine]) -> Tally {
   Tally {
