@@ -10,6 +10,7 @@ import extra/term_ui as ui
 import ./app { App }
 import ./demo
 import ./fleet { Fleet }
+import ./saving
 import ./shade { Ink }
 import ./snapshot
 import ./typing
@@ -25,7 +26,7 @@ Options is cli.Cli { file as "FILE" }
 
 // Nothing is written but new files, by a call that fails if the name is taken.
 claim never uses files except [files.read, io.save_new]
-claim never uses io.save_new except [view.save_tile]
+claim never uses io.save_new except [saving.save_tile]
 
 // How long the program has to finish after a signal such as SIGTERM.
 const time_to_stop = 5s

@@ -2,7 +2,6 @@
 import file_details
 import io
 import system { FakeDisk }
-import ./app { App }
 import ./fleet { Fleet, Machine }
 import ./keyboard { Step, end, escape, home, right }
 import ./keys

@@ -1,18 +1,18 @@
-// What the screen shows, and what each key does.
+// Lays out the screen, and draws the lines around the wall and a machine's details.
 import extra/term_ui as ui
 import extra/tui { Run, Style }
+import ./actions
 import ./app { App }
+import ./dialogs
+import ./fleet
 import ./flight
 import ./health { Health, Tally }
 import ./inquiry_view
-import ./keys { Command }
+import ./keys
 import ./mosaic { Positive }
 import ./page { Page }
 import ./shade { Ink }
-import ./sick_file
 import ./wall_view
-import ./dialogs
-import ./fleet
 
 // The title is above the wall, and the path, the machine and the keys are below it.
 const text_rows = 4
@@ -44,58 +44,13 @@ pub fn show(edit app: App, ink: Ink) {
     path_line(app, columns)
     machine_line(app, ink, columns)
     bottom_line(app)
-    handle_keys(edit app, page)
+    actions.handle_keys(edit app, page)
   })
 
   dialogs.show(edit app, ink)
   if app.flight is some(current) and ui.every("flight", flight.frame_time) {
     app.flight = current.next()
   }
-}
-
-fn handle_keys(edit app: App, page: Page) {
-  ui.intercept_keys(event => {
-    if event is :key(_, _) { app.message = none }
-    if app.dialog is not none { return false }
-    command = keys.command_for(event) else return false
-    obey(edit app, command, page)
-    true
-  })
-}
-
-fn obey(edit app: App, command: Command, page: Page) {
-  // Nobody has to wait for the specks to land.
-  app.flight = none
-  match command {
-    :move(:up) if app.level == :details => ui.scroll_by("details", -1)
-    :move(:down) if app.level == :details => ui.scroll_by("details", 1)
-    :move(move) => app.move(move, page)
-    :next_sick(direction) => app.select_next_sick(direction)
-    :zoom_in => app.zoom_in()
-    :zoom_out => app.zoom_out()
-    :regroup => app.dialog = :grouping(app.grouping)
-    :explain(place) => app.explain(place)
-    :look_inside => app.look_inside()
-    :look_outward => app.look_outward()
-    :release => app.release()
-    :undo => app.undo()
-    :save => app.message = save_tile(app)
-    :scroll_suspects(rows) => ui.scroll_by(inquiry_view.scroll_name, rows)
-    :help => app.dialog = :help
-    :quit => ui.quit()
-  }
-}
-
-// Saves the selected tile's sick machines, and returns what to say about it.
-fn save_tile(app: App) -> Text {
-  claim before sick_file.save(saved) {
-    saved == app.sick_in_tile().map(id => app.snapshot.machines[id].name) and saved.size > 0
-  }
-
-  names = app.sick_in_tile().map(id => app.snapshot.machines[id].name)
-  if names.is_empty() { return "No sick machine in this tile" }
-  file = sick_file.save(names) catch e { return "Can't write {e.file}: {e.reason}" }
-  "Wrote {names.size.with_noun("sick machine", "sick machines")} to {file}"
 }
 
 fn line(take runs: List<Run>) { ui.styled_text(runs, wraps: false) }
@@ -160,7 +115,7 @@ fn wall_area(app: App, ink: Ink) {
 // Lists the selected machine's attributes, and how the machines that share each one are doing.
 fn details(app: App) {
   ui.label("Machines that share each of its attributes", style: Style { ..bold, underline: true })
-  ui.scroll("details", () => {
+  ui.scroll(actions.details_scroll_name, () => {
     for feature in app.machine().features {
       counted = app.feature_tallies.value[feature]
       line([Run { text: app.snapshot.describe(feature), style: bold }])
