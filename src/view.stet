@@ -9,7 +9,6 @@ import ./flight
 import ./health { Health, Tally }
 import ./inquiry_view
 import ./keys
-import ./mosaic { Positive }
 import ./page { Page }
 import ./shade { Ink }
 import ./wall_view
@@ -28,12 +27,13 @@ pub fn show(edit app: App, ink: Ink) {
   ui.with_size((columns, rows) => {
     panel_width = min(inquiry_view.width, columns / 2)
 
-    // The keys still work on a terminal that's too small to show any of the wall.
+    // The title, the wall and the keys all go by this one page. It has at least one cell, so that
+    // the keys still work on a terminal that's too small to show any of the wall.
     page = app.page(max(columns - panel_width, 1), max(rows - text_rows, 1))
     title_line(app, page)
     ui.row(height: :fill, () => {
       ui.column(width: :fill, () => {
-        if app.level == :details { details(app) } else { wall_area(app, ink) }
+        if app.level == :details { details(app) } else { wall_area(app, page, ink) }
       })
 
       ui.column(width: :fixed(panel_width), padding: (1, 0), () => {
@@ -95,11 +95,8 @@ fn short_path(names: [Text], room: Size) -> Text {
   tui.truncate(path, room)
 }
 
-fn wall_area(app: App, ink: Ink) {
-  ui.canvas((edit frame) => {
-    width = Positive.of(frame.columns) else return
-    height = Positive.of(frame.rows) else return
-    page = app.page(width, height)
+fn wall_area(app: App, page: Page, ink: Ink) {
+  ui.canvas(width: :fixed(page.grid.width), height: :fixed(page.grid.height), (edit frame) => {
     wall_view.draw(
       edit frame,
       app.snapshot.value,

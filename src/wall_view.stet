@@ -14,7 +14,8 @@ import ./wall { Wall, is_tally_of }
 // A tile that's at least this tall has room for its counts, and for a gap below it.
 const roomy_height = 6
 
-// `selected` is a position on the wall, and `page` has to be the one around it.
+// `selected` is a position on the wall, and `page` has to be the one around it. A frame that's
+// smaller than the page cuts it off.
 pub fn draw(
   edit frame: Frame,
   snapshot: Fleet,
@@ -24,7 +25,7 @@ pub fn draw(
   ink: Ink,
   flight: Flight? = none,
 ) {
-  var picture = Picture.new(frame.columns, frame.rows)
+  var picture = Picture.new(page.grid.width, page.grid.height)
   if flight is some(current) {
     paint_in_flight(edit picture, snapshot, wall, page, selected, current)
   } else {
