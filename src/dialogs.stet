@@ -39,7 +39,7 @@ fn help(edit app: App, ink: Ink) {
   ui.dialog("help", "Help", width: :fixed(72), () => {
     for (key, meaning) in keys.help { ui.label("{key.pad_end(20)}{meaning}") }
     ui.separator()
-    for kind in Health.all {
+    for kind in health.worst_first {
       shades = Shade.all.filter(each => each.health == kind)
       swatches = shades.map(each => picture.swatch(each, ink))
       ui.styled_text(swatches + [Run { text: " ".repeat(7 - shades.size) + legend(kind) }])

@@ -3,6 +3,14 @@
 // A silent machine is one that didn't report.
 pub type Health = sick | silent | healthy
 
+// The screen has two orders, and neither follows from that of the cases above.
+
+// This is for wherever all three counts are shown: the title, the path, the details and the panel.
+pub const count_order: List<Health> = [:sick, :healthy, :silent]
+
+// This is for the help's legend, and for a tile's heading, whose last counts may not fit.
+pub const worst_first: List<Health> = [:sick, :silent, :healthy]
+
 pub data Tally { healthy: Size = 0, sick: Size = 0, silent: Size = 0 }
 
 pub fn Tally.add(edit self, health: Health) {

@@ -2,7 +2,7 @@
 import extra/term_ui as ui
 import extra/tui { Frame, Run, Style }
 import ./fleet { Fleet }
-import ./health { Health, Tally }
+import ./health { Tally }
 import ./inquiry { Inquiry }
 import ./shade
 import ./suspect { Condition }
@@ -10,7 +10,6 @@ import ./suspect { Condition }
 pub const width = 32
 pub const scroll_name = "inquiry"
 
-const columns: List<Health> = [:sick, :healthy, :silent]
 const percent_width = 5
 const column_width = 8
 
@@ -77,7 +76,7 @@ fn blocks_inside(outer: [Size], snapshot: Fleet, inquiry: Inquiry) {
 }
 
 fn column_titles() {
-  titles = columns.map(kind => kind.name.pad_start(column_width)).join("")
+  titles = health.count_order.map(kind => kind.name.pad_start(column_width)).join("")
   ui.label("rate".pad_start(percent_width) + titles, style: dim)
 }
 
@@ -102,7 +101,7 @@ fn on_one_line(text: Str) -> Text {
 
 fn counts(counted: Tally) {
   percent = Run { text: counted.sick_percent().pad_start(percent_width), style: dim }
-  cells = columns.map(kind => {
+  cells = health.count_order.map(kind => {
     text = counted.count(kind).with_commas().pad_start(column_width - 1)
     Run { text: " {text}", style: shade.text_style(kind) }
   })

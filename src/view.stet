@@ -6,7 +6,7 @@ import ./app { App }
 import ./dialogs
 import ./fleet
 import ./flight
-import ./health { Health, Tally }
+import ./health { Tally }
 import ./inquiry_view
 import ./keys
 import ./page { Page }
@@ -67,8 +67,7 @@ fn title_line(app: App, page: Page) {
 }
 
 fn count_runs(counted: Tally) -> List<Run> {
-  kinds: List<Health> = [:sick, :healthy, :silent]
-  kinds.map(kind => {
+  health.count_order.map(kind => {
     Run { text: "  {counted.count(kind).with_commas()} {kind.name}", style: shade.text_style(kind) }
   })
 }

@@ -3,7 +3,7 @@ import extra/tui { Frame, Style }
 import ./fleet { Fleet }
 import ./flight { Flight }
 import ./heading
-import ./health { Health, Tally }
+import ./health { Tally }
 import ./mosaic { Mosaic, Rect }
 import ./page { Page, Tile }
 import ./partition { Span }
@@ -150,7 +150,7 @@ fn draw_heading(edit frame: Frame, wall: Wall, tile: Tile, name: Str, is_selecte
   // A count is left out if it doesn't fit, since part of a number would mislead.
   counted = wall.tally(tile.span)
   var used = 0
-  for kind in Health.all {
+  for kind in health.worst_first {
     count = counted.count(kind)
     text = "{count.with_commas()} {kind.name}"
     if count == 0 { continue }

@@ -1,4 +1,5 @@
 import csv
+import ./health { Health }
 import ./looks
 import ./samples { Grouping, Server, fleet_of }
 import ./screens
@@ -206,7 +207,12 @@ test "in flight, only the healthy look healthy, and the selected machine never l
   selected = Int(choice) % snapshot.machines.size
   shown = Page.around(snapshot, wall, :section, selected, width, height)
   worst = worst_health(snapshot, wall, shown, :colors)
-  health = snapshot.machines[wall.order[selected]].health
+  no_better: List<Health> = match snapshot.machines[wall.order[selected]].health {
+    :sick => [:sick]
+    :silent => [:sick, :silent]
+    :healthy => [:sick, :silent, :healthy]
+  }
+
   var flight: Flight? = Flight.new(Frozen.of(before), level_before)
   while flight is some(current) {
     for ink in Ink.all {
@@ -217,7 +223,7 @@ test "in flight, only the healthy look healthy, and the selected machine never l
       [marker] = screens.cells(frame)
           .flat_map(row => row.filter(cell => looks.is_diamond(cell.text)))
         else panic("there's one diamond")
-      expect seen_in(marker, ink)[0] is some(seen) and Int(seen) <= Int(health)
+      expect seen_in(marker, ink)[0] is some(seen) and no_better.has(seen)
     }
 
     flight = current.next()?.next()?.next()
