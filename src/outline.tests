@@ -1,6 +1,7 @@
 import ./fleet { Fleet }
 import ./plain_outline { Number, PlainOutline }
 import ./samples
+import ./tile_names
 import ./wall { Wall }
 
 // It has a machine for each mix of five attributes, so that any of them divides most blocks.
@@ -33,7 +34,7 @@ fn expect_same_wall(outline: Outline, plain: PlainOutline, snapshot: Fleet) {
   expect arranged.sections.size == tiles.size
   for group, (number, name) in tiles {
     span = arranged.groups(:section).span(group)
-    expect arranged.name_at(snapshot, :section, span.start) == name
+    expect tile_names.name_at(snapshot, arranged, :section, span.start) == name
     expect arranged.order[span.start..span.end].all(id => homes[id] == number)
   }
 }

@@ -5,6 +5,7 @@ import ./fleet { Fleet }
 import ./grid { Grid }
 import ./mosaic { Positive, Rect }
 import ./partition { Partition, Span }
+import ./tile_names
 import ./wall { Level, Wall }
 
 // A group of machines, and the cells that show it.
@@ -106,7 +107,7 @@ pub proof fn pages_show_each_machine_once(
 fn tile_width(snapshot: Fleet, wall: Wall, level: Level, siblings: Span) -> Positive {
   var widest = 0
   for group in siblings.start..min(siblings.end, siblings.start + names_to_measure) {
-    name = wall.name_at(snapshot, level, wall.groups(level).span(group).start)
+    name = tile_names.name_at(snapshot, wall, level, wall.groups(level).span(group).start)
     widest = max(widest, tui.display_width(name))
   }
 

@@ -8,6 +8,7 @@ import ./plain_outline { Node, Number, PlainOutline, label_of, meets }
 import ./ranking
 import ./samples { Cluster, cluster, fleet_of_clusters, layered_faults, plain_tally }
 import ./screens { Screen, cut_out, diamond_for, three_counts }
+import ./tile_names
 import ./viewer { Viewer }
 
 // This screen is large enough that only a tile's heading may have to leave out a count.
@@ -45,7 +46,7 @@ fn expect_true_blocks(viewer: Viewer, plain: PlainOutline) {
   expect state.wall.sections.count(section => section is :block(_)) == tiles.size
   for group, (number, name) in tiles {
     span = state.wall.groups(:section).span(group)
-    expect state.wall.name_at(whole, :section, span.start) == name
+    expect tile_names.name_at(whole, state.wall.value, :section, span.start) == name
     expect viewer.machines_in(span) == plain.own_machines(number, whole)
   }
 }

@@ -11,6 +11,7 @@ import ./inquiry_view
 import ./keys
 import ./page { Page }
 import ./shade { Ink }
+import ./tile_names
 import ./wall_view
 
 // The title is above the wall, and the path, the machine and the keys are below it.
@@ -79,7 +80,7 @@ fn room_before(following: [Run], columns: Size) -> Size {
 
 // Names the groups that the selected tile is in, and counts its machines.
 fn path_line(app: App, columns: Size) {
-  names = app.wall.path_to(app.snapshot.value, app.level, app.position())
+  names = tile_names.path_to(app.snapshot.value, app.wall.value, app.level, app.position())
   counts = count_runs(app.wall.tally(app.tile()))
   line([Run { text: short_path(names, room_before(counts, columns)), style: bold }] + counts)
 }

@@ -218,7 +218,7 @@ fn running_tallies(machines: [Machine], order: [MachineId]) -> List<Tally> {
 }
 
 // Returns what tells this machine's group from the others in its section.
-fn place_at(level: Level, snapshot: Fleet, id: MachineId) -> Size {
+pub fn place_at(level: Level, snapshot: Fleet, id: MachineId) -> Size {
   features = snapshot.machines[id].features
   match level {
     :section => 0
@@ -276,46 +276,5 @@ pub proof fn a_block_has_exactly_its_machines(wall: Wall, owner: BlockId, id: Ma
       wall.groups(:section).span(group).has(wall.positions[id])
         == belongs_in(section, wall.machines[id], wall.blocks)
     }
-  }
-}
-
-fn Wall.section_name(self, snapshot: Fleet, section: Section) -> Text {
-  match section {
-    :block(owner) if @blocks[owner].has_inner(@blocks) =>
-      "rest of {@blocks[owner].describe(snapshot)}"
-    :block(owner) => @blocks[owner].describe(snapshot)
-    :leftovers(feature) if @blocks.is_empty() => snapshot.full_name(feature)
-    :leftovers(feature) => "rest of {snapshot.full_name(feature)}"
-  }
-}
-
-pub fn Wall.name_at(self, snapshot: Fleet, level: Level, position: Size) -> Text {
-  id = @order[position]
-  match level {
-    :section => @section_name(snapshot, @section_at(position))
-    :building | :row | :rack => snapshot.features[place_at(level, snapshot, id)].short_name()
-    :machine | :details => snapshot.machines[id].name
-  }
-}
-
-// Returns the names of the groups that `position` is in, from its section down to this level.
-pub fn Wall.path_to(self, snapshot: Fleet, level: Level, position: Size) -> List<Text> {
-  shared_attribute: AttributeId? = match @section_at(position) {
-    :block(_) => none
-    :leftovers(feature) => snapshot.features[feature].attribute
-  }
-
-  levels = Level.all[..=Int(level)].filter(each => not repeats_name(each, shared_attribute))
-  levels.map(each => @name_at(snapshot, each, position))
-}
-
-// A section that's one building, row or rack has that much of the location in its own name.
-fn repeats_name(level: Level, shared_attribute: AttributeId?) -> Bool {
-  match level {
-    :section | :machine => false
-    :building => shared_attribute is some(fleet.building | fleet.row | fleet.rack)
-    :row => shared_attribute is some(fleet.row | fleet.rack)
-    :rack => shared_attribute == fleet.rack
-    :details => true
   }
 }

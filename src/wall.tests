@@ -1,6 +1,7 @@
 import ./samples { Cluster, Grouping, Server, fleet_of, fleet_of_clusters, plain_tally }
 import ./snapshot as reader
 import ./suspect { Condition }
+import ./tile_names
 
 const by_feed = """
   machine,health,building,row,rack,feed
@@ -49,7 +50,7 @@ test "racks that went dark come after the sick ones, and before the healthy ones
 
   snapshot = reader.parse(text)
   wall = Wall.arrange(snapshot, fleet.rack)
-  expect [0, 4, 8, 12, 16, 20].map(position => wall.name_at(snapshot, :rack, position))
+  expect [0, 4, 8, 12, 16, 20].map(position => tile_names.name_at(snapshot, wall, :rack, position))
     == ["k4", "k3", "k6", "k2", "k1", "k5"]
   expect wall.tally(wall.whole()) == Tally { sick: 1, healthy: 15, silent: 8 }
 }
@@ -74,8 +75,9 @@ test "each explanation gathers the machines that an earlier one didn't" {
   blocks = blocks_for([in_rack_and_feed, Condition { first: b[3] }])
   wall = Wall.arrange(snapshot, fleet.building, blocks)
   expect names(snapshot, wall, :section) == ["c", "b", "a", "def"]
-  expect wall.path_to(snapshot, :rack, 0) == ["#1 rack=north/r1/k2 + feed=f2", "north", "r1", "k2"]
-  expect wall.path_to(snapshot, :rack, 2) == ["rest of north", "r1", "k1"]
+  expect tile_names.path_to(snapshot, wall, :rack, 0)
+    == ["#1 rack=north/r1/k2 + feed=f2", "north", "r1", "k2"]
+  expect tile_names.path_to(snapshot, wall, :rack, 2) == ["rest of north", "r1", "k1"]
 }
 
 test "at every level, each machine is in one group, which is counted correctly" (

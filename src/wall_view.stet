@@ -9,6 +9,7 @@ import ./page { Page, Tile }
 import ./partition { Span }
 import ./picture { Picture }
 import ./shade { Ink, Shade }
+import ./tile_names
 import ./wall { Wall, is_tally_of }
 
 // A tile that's at least this tall has room for its counts, and for a gap below it.
@@ -35,7 +36,7 @@ pub fn draw(
   picture.draw(edit frame, ink)
 
   // A page's tiles are all the same size.
-  names = page.tiles.map(tile => wall.name_at(snapshot, page.level, tile.span.start))
+  names = page.tiles.map(tile => tile_names.name_at(snapshot, wall, page.level, tile.span.start))
   headings = heading.fit(names, inner_width(page.tiles[0]))
   for at, tile in page.tiles {
     draw_heading(edit frame, wall, tile, headings[at], is_selected: tile.span.has(selected))

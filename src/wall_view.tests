@@ -4,6 +4,7 @@ import ./looks
 import ./samples { Grouping, Server, fleet_of }
 import ./screens
 import ./snapshot as reader
+import ./tile_names
 import ./wall { Level }
 
 type Side = Int where 1 <= it <= 40
@@ -328,7 +329,7 @@ test "every heading is its name, less what the page shares and then its middle, 
   for selected in [0, rows.size / 2, rows.size - 1] {
     lines = drawn(snapshot, wall, level, selected, size).lines().map(line => line.pad_end(size.0))
     tiles = Page.around(snapshot, wall, level, selected, size.0, size.1).tiles
-    on_page = tiles.map(tile => wall.name_at(snapshot, level, tile.span.start))
+    on_page = tiles.map(tile => tile_names.name_at(snapshot, wall, level, tile.span.start))
     for at, tile in tiles {
       if tile.rect.height == 1 { continue }
       cells = lines[tile.rect.y].char_list()[tile.rect.x..tile.rect.x + tile.rect.width]
