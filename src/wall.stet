@@ -137,20 +137,36 @@ pub fn section_for(machine: Machine, blocks: [Block], grouping: AttributeId) -> 
   :block(found)
 }
 
-// The blocks come first. Buildings then stay in their own order, like a map, and any other grouping
-// puts the sickest first, and then those with the greatest share of silent machines.
+// The kinds of section, in the order that the wall has them.
+type Tier = block | building | has_sick | has_no_sick
+
+// Within its tier, the most urgent section comes first, and ties go by `id`.
+type Standing { tier: Tier, urgency: F64 = 0.0, id: Size }
+
+// Blocks stay in their own order, and so do buildings, like a map. Any other grouping puts the
+// sickest first, and then those with the greatest share of silent machines.
+fn standing_of(section: Section, counted: Tally, grouping: AttributeId) -> Standing {
+  match section {
+    :block(id) => Standing { tier: :block, id }
+    :leftovers(id) if grouping == fleet.building => Standing { tier: :building, id }
+    :leftovers(id) if counted.sick_share() is some(share) and share > 0.0 => Standing {
+      tier: :has_sick,
+      urgency: share,
+      id,
+    }
+    :leftovers(id) => Standing { tier: :has_no_sick, urgency: counted.silent_share(), id }
+  }
+}
+
 fn sorted_sections(machines: [Machine], homes: [Section], grouping: AttributeId) -> List<Section> {
   var tallies = Map<Section, Tally>()
   for id, machine in machines {
     tallies.get_or_insert(homes[id], Tally {}).add(machine.health)
   }
 
-  tallies.keys().sorted_by(section => match section {
-    :block(owner) => (0, 0.0, owner)
-    :leftovers(feature) if grouping == fleet.building => (1, 0.0, feature)
-    :leftovers(feature) if tallies[section].sick_share() is some(share) and share > 0.0 =>
-      (1, -share, feature)
-    :leftovers(feature) => (2, -tallies[section].silent_share(), feature)
+  tallies.keys().sorted_by(section => {
+    standing = standing_of(section, tallies[section], grouping)
+    (Int(standing.tier), -standing.urgency, standing.id)
   })
 }
 
