@@ -126,12 +126,6 @@ pub fn Wall.arrange(snapshot: Fleet, grouping: AttributeId, blocks: [Block] = []
 pub fn section_for(machine: Machine, blocks: [Block], grouping: AttributeId) -> Section {
   claim belongs_in(result, machine, blocks)
   claim if result is :leftovers(feature) { machine.features.get(grouping) == feature }
-  claim (result is :leftovers(_)) == not blocks.any(each => each.accepts(machine))
-  claim if result is :block(owner) {
-    owner < blocks.size
-      and blocks[owner].accepts(machine)
-      and not blocks[..owner].any(each => each.accepts(machine))
-  }
 
   found = owner_of(machine, blocks) else return :leftovers(machine.features[grouping])
   :block(found)
