@@ -1,4 +1,5 @@
 import csv
+import ./health { Health }
 import ./keyboard { Step }
 import ./outline { Outline }
 import ./samples { Server, cluster, fleet_of, fleet_of_clusters, parsed }
@@ -78,7 +79,7 @@ test "however deep a block is, the panel has its whole number" {
   expect letters.starts_with("Suspectsin{number}There's") and letters.contains("Restof{number}-")
 }
 
-test "the panel says why it has no suspects" (health: health.Health) {
+test "the panel says why it has no suspects" (health: Health) {
   server = Server { health, building: 0, row: 0, rack: 0, feed: 0, version: 0 }
   reason = if health == :sick { "There's no healthy machine" } else { "There's no sick machine" }
   expect Viewer(fleet_of([server])).after("").contains(reason)
