@@ -1,10 +1,66 @@
 # Fleet Failure Wall
 
-A zoomable wall of a hundred thousand servers, in the terminal. It ranks the attributes, and pairs of attributes, that best separate sick machines from healthy ones. Choose one, and its red specks gather into a block. Then the leftovers are ranked in turn. You can also go on asking inside a block, and then let its innocent machines go.
+Fleet Failure Wall helps you find out what the sick machines in a data center have in common. It reads a snapshot of a fleet, and draws it in the terminal as a wall that you can zoom into, even with a hundred thousand servers. Beside the wall, it ranks the *suspects*, which are the values, or pairs of values, that best separate sick machines from healthy ones. You choose a suspect to gather its machines in one place, and can then save the sick ones' names for repair.
 
-    stet build
-    tmp/main --demo       # a made-up fleet with four faults. Press 1 four times
-    tmp/main fleet.csv    # your own snapshot
+Sick machines are red, and healthy ones are gray. A machine that didn't report is *silent*, and is blue.
+
+It's proved that every machine has exactly one place on the wall, and that the counts for each group and each suspect are exact. It's only tested that the screen draws them rightly, and that the ranking finds the real causes. The last two sections have the details.
+
+## An example
+Run these commands in the project's folder. They build the program, write a snapshot of nine machines, and open it.
+
+```sh
+stet build
+cat > fleet.csv <<'EOF'
+machine,health,building,row,rack,feed,version
+web1,sick,north,r1,k1,A,2.0
+web2,healthy,north,r1,k1,B,1.9
+web3,sick,north,r1,k2,B,2.0
+web4,healthy,north,r1,k2,A,1.9
+web5,sick,south,r1,k1,A,2.0
+web6,healthy,south,r1,k1,B,1.9
+web7,sick,south,r1,k2,B,2.0
+web8,healthy,south,r1,k2,A,1.9
+web9,,south,r1,k2,A,2.0
+EOF
+tmp/main fleet.csv
+```
+
+On a small terminal without colors, the screen looks like this. Here `#` stands for red, `·` for gray and `?` for blue, and `◆` is the selected machine.
+
+```text
+9 machines  4 sick  4 healthy  1 silent  by building
+north                   south                    Suspects
+2 sick  2 healthy       2 sick  1 silent          rate    sick healthy  silent
+###### ······ ######    ###### ······ ######     1 version=2.0
+##◆### ······ ######    ###### ······ ######      100%       4       0       1
+###### ······ ######    ###### ······ ######
+······                  ······ ??????
+······                  ······ ??????
+······                  ······ ??????
+······                  ······ ??????
+
+north  2 sick  2 healthy  0 silent
+◆ web1 sick in north/r1/k1
+arrows  +/- zoom  1-9 explain  i inside  u undo  g group  n sick  ? help  q quit
+```
+
+The wall is on the left. It's divided into *tiles*, each of which is one group of machines under its name. These two tiles are the buildings, and the line below the wall counts the selected one. The panel on the right has only one suspect, `version=2.0`, with 4 sick machines, 0 healthy and 1 silent.
+
+1. Press `1` to choose that suspect. All of its machines, whatever their health, gather into a *block*, which has a tile of its own. The line below the wall now reads `#1 version=2.0  4 sick  0 healthy  1 silent`. The machines that are in no block are the *leftovers*. They're ranked in turn, but here none of them is sick.
+2. Press `w` to save the selected tile's sick machines. The bottom line says `Wrote 4 sick machines to sick-1.txt`.
+3. Press `q` to quit, and run `cat sick-1.txt` to see the list.
+
+```text
+web1
+web3
+web5
+web7
+```
+
+For a larger example, run `tmp/main --demo`. It makes up a fleet of 100,000 machines with four faults, and pressing `1` four times gathers them all.
+
+## Keys
 
 | Key | What it does |
 |-|-|
@@ -20,38 +76,23 @@ A zoomable wall of a hundred thousand servers, in the terminal. It ranks the att
 | `[`, `]` | Scroll the suspects |
 | `?`, `q` | Help, quit |
 
-You needn't wait for a ranking, since keys do the same however quickly you type them. The exception is Esc and then `[` or `O`, which is how a terminal's own codes begin. If those arrive within 50 ms, or both during one ranking, they're read as a code, along with the keys that would end it. No key uses Alt, so Alt with a key may act as Esc and then that key.
+## Your own snapshot
+A snapshot is a CSV file in UTF-8. It needs the columns `machine`, `health`, `building`, `row` and `rack`, in any order, and every other column is an attribute, such as a power feed or a software version. Health is `healthy` or `ok`, `sick` or `unhealthy`, or for a machine that didn't report, `silent`, `unreported` or nothing.
 
-Red is sick, gray is healthy, and blue is *silent*, which means that the machine didn't report. A dot may stand for many machines. It's red if any of them is sick, and brighter if more are. With fewer than 256 colors, or with NO_COLOR, the dots are marks such as `#`, `·` and `?`, and the selection is `◆` on a sick cell, `◈` on a silent one and `◇` on a healthy one.
+Spaces at either end of a cell's text are ignored, even inside quotes. A space outside a cell's quotes, as in `k1, "Dell, Inc."`, gets the whole snapshot refused.
 
-A name that's too long for its tile loses the whole words that all the names on that page start and end with, as in `…0017…`. If it's still too long, or is alone on its page, it loses its middle. So two headings can still look alike. Select a tile to read more of its name below the wall.
-
-## A snapshot
-
-    machine,health,building,row,rack,feed,version
-    web1,sick,north,r1,k1,A,2.0
-    web2,healthy,north,r1,k1,B,1.9
-    web3,sick,north,r1,k2,B,2.0
-    web4,healthy,north,r1,k2,A,1.9
-    web5,sick,south,r1,k1,A,2.0
-    web6,healthy,south,r1,k1,B,1.9
-    web7,sick,south,r1,k2,B,2.0
-    web8,healthy,south,r1,k2,A,1.9
-    web9,,south,r1,k2,A,2.0
-
-It's CSV in UTF-8. The first five columns are required, in any order, and every other column is an attribute. Health is `healthy` or `ok`, `sick` or `unhealthy`, or for a machine that didn't report, `silent`, `unreported` or nothing.
-
-Spaces around an unquoted cell are ignored. A space outside a cell's quotes, as in `k1, "Dell, Inc."`, gets the whole snapshot refused.
+A snapshot that's cut short in its last cell is accepted, with no warning. If that leaves the last machine's health empty, it counts as silent.
 
 ## The ranking
-A suspect's machines have to be sick more often than the rest, by more than luck would give among so many values (a G-test). Each half of a pair has to narrow the other down. Suspects go in order of their G statistic, and are nine at most. Silent machines are counted beside each suspect, but don't affect its rank.
+The *ranked machines* are the whole fleet at first, and then the leftovers or the block that you look inside. The ranking scores each value by *G*, the statistic of a G-test. G grows with how much more often the value's machines are sick than the rest, and with how many machines show that. Suspects go in order of G, and are nine at most. Silent machines are counted beside each suspect, but don't affect its rank.
 
-The best suspect is always listed, and so are its *rivals*, whose G is at most 10 below. Any other has to matter among machines that are alike in all the other listed suspects, stronger or weaker. That leaves out a rack on a failed feed, for one.
-- Its machines are compared with the rest in each group of alike machines. They have to beat luck in all the groups taken together, where a healthier group counts against a sicker one, or else in one group alone, by a wider margin.
-- Several bad values of one attribute, such as two versions, could hide each other. So a value may instead be compared with just those values that don't beat luck in the whole ranking. That takes twice the evidence.
-- A pair whose halves are both listed has to have a higher G than one of them, and be clearly sicker than their two rates added up, where the snapshot gives those.
+First the program finds the *candidates*. A value or a pair is one if it *beats luck*, which means that its G is higher than luck would give among so many values. Each half of a pair also has to narrow the other down.
 
-Candidates take turns, strongest first. One that matters joins the list, and takes out those that then no longer do. This goes on until a whole round gives no new list, or the list is full after two rounds.
+Then the candidates take turns, strongest first. One that *matters* joins the list, and takes out those that then no longer do. This goes on until a whole round gives no new list, or the list is full after two rounds. A suspect matters for any of four reasons:
+1. It's the best candidate, or one of its *rivals*, whose G is at most 10 below.
+2. It stands out among machines that are alike in all the other listed suspects, stronger or weaker. A rack on a failed feed doesn't, for one. Its machines are compared with the rest in each group of alike machines. They have to beat luck in all the groups taken together, where a healthier group counts against a sicker one, or else in one group alone, by a wider margin.
+3. It stands out in the same way from just the *unsuspected* values of its attribute, which are those that don't beat luck in the whole ranking. That takes twice the evidence. It's there because several bad values of one attribute, such as two versions, could hide each other.
+4. It's a pair whose halves are both listed, it has a higher G than one of them, and it's clearly sicker than their two rates added up, where the snapshot gives those.
 
 The list isn't always right:
 - A broad attribute may come before the narrow causes inside it, even if it's innocent. If causes in *different* columns make up nearly all of it, at about the same rate, it can still take their place.
@@ -60,16 +101,29 @@ The list isn't always right:
 - A suspect that the others cover almost wholly is left out, since too few machines remain to show that it matters.
 - A value that spares its machines, such as the one patched version, isn't a suspect.
 - Each machine counts as separate evidence, so racks that fail whole can put something that they share by chance first.
+- Ties with the best can fill the list, and so leave no room for a separate cause. A tie further down shows only its first column, as when a feed and a switch have the same machines.
+- A very small fleet may have no suspects, since luck could explain any pattern in it.
 
 ## Inside a block
-`i` ranks the block that owns the selected machine as if its machines were the leftovers, under the heading `Suspects in #1`. Choosing there makes the inner blocks #1.1, #1.2 and so on, to any depth. A block's *own* machines are those in none of its inner blocks, and their tile is `rest of #1`.
+`i` ranks the block that owns the selected machine as if its machines were the leftovers, under the heading `Suspects in #1`. Choosing there makes the inner blocks #1.1, #1.2 and so on, to any depth. A block *owns* those of its machines that are in none of its inner blocks, and their tile is `rest of #1`. `o` turns the ranking outward again.
 
-Once the inner blocks have the machines to blame, `x` releases the block. Its own machines go to the first later block that will have them, or else to the block around it or the leftovers. Explained counts each block with its inner blocks, and then its own machines under `Rest of #1`.
+Once the inner blocks have the machines to blame, `x` releases the block. Its own machines go to the first later block that will have them, or else to the block around it or the leftovers. `u` takes back the latest choice or release, wherever it was made. `i` and `o` aren't steps to undo.
+
+Under Explained, the panel counts each block with its inner blocks. Those follow it, and then comes `Rest of #1` with the counts of its own machines, or `Rest of #1 released`.
 
 ## Saving machines for repair
-`w` writes the sick machines of the tile that's counted below the wall, or in a machine's details just that one. Healthy and silent machines are left out, and if none is sick, no file is made. The bottom line says what happened, until the next key.
+`w` writes the sick machines of the tile that's counted below the wall, whichever ranking is shown, or in a machine's details just that one. Healthy and silent machines are left out, and if none is sick, no file is made. The bottom line says what happened, until the next key. The wall, the selection and the ranking stay as they are.
 
-The file is the first of `sick-1.txt`, `sick-2.txt` and so on that doesn't exist, in the folder that you started in. It has one whole name on each line, in the wall's order, with `?` for a line feed or carriage return in a name.
+The file is the first of `sick-1.txt`, `sick-2.txt` and so on that doesn't exist at that moment, in the folder that you started in. It has one whole name on each line, in the wall's order. A line feed or carriage return in a name becomes `?`, even if that makes it look like another name.
+
+## Fine points of the screen and the keys
+A tile shows its machines as *dots*, and one dot may stand for many. It's red if any of them is sick, and brighter if more are. With fewer than 256 colors, or with NO_COLOR, the dots are marks, as in the example. The selection is then `◆` on a sick cell, `◈` on a silent one and `◇` on a healthy one.
+
+A name that's too long for its tile loses the whole words that all the names on that page start and end with, as in `…0017…`. If it's still too long, or is alone on its page, it loses its middle. So two headings can still look alike. Select a tile to read more of its name below the wall.
+
+The grouping menu cuts long names. On 80 columns, a machine's details can lose the end of a value, or the word `silent`.
+
+You needn't wait for a ranking, since keys do the same however quickly you type them. The exception is Esc and then `[` or `O`, which is how a terminal's own codes begin. If those arrive within 50 ms, or both during one ranking, they're read as a code, along with the keys that would end it. No key uses Alt, so Alt with a key may act as Esc and then that key.
 
 ## What's proved
 These are proved of the program's steps, and of the numbers and colors that they work out. That each key takes the right step, and that the results are printed and painted in the right places, is only tested.
@@ -107,17 +161,15 @@ Saving:
 The proofs begin from the fleet as it was read, use the program's own test of whether a machine has a suspect's attributes, and cover the calls that don't panic. Indexes and arithmetic that the compiler couldn't prove safe are checked at run time.
 
 ## What's only tested
-- Reading snapshots, the order of the groups, and that each building, row and rack has the right machines.
-- Which machines have a suspect's attributes.
-- Where released machines go, the blocks' numbers, the names and order of their tiles, and the panel's headings and order. These are compared with a plain tree of blocks, on generated choices, releases and undos.
-- That on 100,000 machines, `i`, `o` and `x` are about as quick as a choice that leaves most of the fleet to rank.
-- That paging draws every tile once, with walls of up to 400 by 120 cells.
-- Which suspects are listed, and in what order. The whole list is compared with a plain search, on generated fleets and their leftovers. Random sickness seldom gets a suspect. On generated fleets with two real causes, only a close rival of the best follows once both are listed. Other generated fleets check that real causes are listed and innocent attributes aren't: up to six causes with innocent columns that overlap one, a cause that's spread over several versions, and up to twelve bad values inside a broad one.
-- The screen. On generated fleets, every pixel of the wall at rest is compared with its machines, in color and in marks, and every count is recounted. While the specks fly, only healthy machines look healthy.
-- The tiles' headings, which are compared with a plain version on generated names.
-- That long names leave room for the counts, the page number and the selected machine's health on 80 columns.
-- That many columns which agree don't make the ranking much slower, and that twelve broad causes take at most ten times as long as one.
-- The saved file's name, the messages, and that `w` changes nothing else on the screen.
-- That a saved file is whole or absent when the disk fails or the program is killed, and that two programs that save at once get a file each.
-- That generated keys leave the same screen and save the same files, whether they're typed all at once or slowly.
-- The animation, the keys, and the choice between color and marks.
+These are checked on examples and on generated inputs, so a rare case could still be wrong.
+- Tests cover reading snapshots, the order of the groups, which machines are in each building, row and rack, and which have a suspect's attributes.
+- The blocks are compared with a plain tree, on generated choices, releases and undos. That covers where released machines go, the blocks' numbers, the names and order of their tiles, and the panel's headings and order.
+- The whole list of suspects, with its order, is compared with a plain search, on generated fleets and their leftovers. Random sickness seldom gets a suspect. On generated fleets with two real causes, only a close rival of the best follows once both are listed.
+- Other generated fleets check that real causes are listed and innocent attributes aren't. They have up to six causes with innocent columns that overlap one, a cause that's spread over several versions, or up to twelve bad values inside a broad one.
+- On generated fleets, every pixel of the wall at rest is compared with its machines, in color and in marks, and every count on the screen is recounted. While the red dots fly to a new block, only healthy machines look healthy.
+- Paging draws every tile once, with walls of up to 400 by 120 cells.
+- The tiles' headings are compared with a plain version, on generated names. On 80 columns, long names leave room for the counts, the page number and the selected machine's health.
+- Tests cover the saved file's name and the messages, and that `w` changes nothing else on the screen. A saved file is whole or absent when the disk fails or the program is killed, and two programs that save at once get a file each.
+- Generated keys leave the same screen and save the same files, whether they're typed all at once or slowly.
+- On 100,000 machines, `i`, `o` and `x` are about as quick as a choice that leaves most of the fleet to rank. Many columns that agree don't make the ranking much slower, and twelve broad causes take at most ten times as long as one.
+- Tests also cover the animation, what each key does, the choice between color and marks, and the example above.
